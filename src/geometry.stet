@@ -1,0 +1,2 @@
+// x runs along the roll and y runs across it. With x to the right, y is up.
+pub data Point { x: Int, y: Int }

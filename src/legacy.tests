@@ -1,0 +1,108 @@
+// These tests call the real C module.
+
+fn corners(points: [(Coordinate, Coordinate)]) -> List<Corner> {
+  points.map(((x, y)) => Corner { x, y })
+}
+
+// The rows from the top down, as they'd be drawn.
+fn drawing(mask: Mask) -> List<Text> {
+  List.filled_by(mask.width, row => {
+    var line = ""
+    for x in 0..mask.length {
+      line.add(if mask.takes(x, mask.width - 1 - row) { "#" } else { "." })
+    }
+
+    line
+  })
+}
+
+test "a mask keeps an outline's hollow" {
+  cup = corners([(0, 0), (50, 0), (50, 30), (40, 30), (40, 10), (10, 10), (10, 30), (0, 30)])
+  expect drawing(Legacy.make_mask(cup, 10, 0)) == ["#...#", "#...#", "#####"]
+  expect drawing(Legacy.make_mask(cup, 10, 10))
+    == ["###.###", "###.###", "#######", "#######", "#######"]
+}
+
+test "a cell that's only partly inside is taken, and one that's only touched is free" {
+  expect drawing(Legacy.make_mask(corners([(0, 0), (30, 0), (0, 30)]), 10, 0))
+    == ["#..", "##.", "###"]
+  expect drawing(Legacy.make_mask(corners([(0, 0), (31, 0), (0, 30)]), 10, 0))
+    == ["##..", "###.", "####"]
+}
+
+test "a margin is round at a corner, and moves the origin" {
+  mask = Legacy.make_mask(corners([(-7, 3), (-6, 3), (-6, 4), (-7, 4)]), 1, 4)
+  expect (mask.origin.x, mask.origin.y) == (-11, -1)
+  expect drawing(mask)[..3] == [".#######.", "#########", "#########"]
+}
+
+test "the largest outline, cells and margin don't overflow" {
+  mask =
+    Legacy.make_mask(corners([(-10_000, -10_000), (10_000, -10_000), (10_000, 10_000)]), 1000, 1000)
+  expect (mask.length, mask.width) == (22, 22)
+  expect drawing(mask)[0] == "...................###"
+  expect drawing(mask)[11] == "........##############"
+}
+
+test "an outline that isn't a shape is refused" {
+  outline = corners(each([], [(0, 0), (5, 5)], [(0, 0), (5, 0), (9, 0)]))
+  expect Legacy.make_mask(outline, 5, 5) fails glue.LibraryError { .. }
+}
+
+// A plain model, in floats: how far a point is from a shape, which is 0 inside it.
+fn distance_to(outline: [Corner], x: F64, y: F64) -> F64 {
+  var nearest = F64.infinity(), is_inside = false
+  for i, a in outline {
+    b = outline[(i + 1) % outline.size]
+    (dx, dy, px, py) = (F64(b.x - a.x), F64(b.y - a.y), x - F64(a.x), y - F64(a.y))
+    along = if a == b { 0.0 } else { ((px * dx + py * dy) / (dx * dx + dy * dy)).clamp(0.0, 1.0) }
+    nearest = min(nearest, ((px - along * dx).powi(2) + (py - along * dy).powi(2)).sqrt())
+    if (F64(a.y) > y) != (F64(b.y) > y) and px < py * dx / dy { is_inside = not is_inside }
+  }
+
+  if is_inside { 0.0 } else { nearest }
+}
+
+// The least distance from the shape to the middle of any of a cell's half-millimetre squares.
+fn sampled_distance(outline: [Corner], low_x: Int, low_y: Int, cell_mm: Int) -> F64 {
+  var nearest = F64.infinity()
+  for i in 0..2 * cell_mm {
+    for j in 0..2 * cell_mm {
+      (x, y) = (F64(low_x) + F64(i) / 2.0 + 0.25, F64(low_y) + F64(j) / 2.0 + 0.25)
+      nearest = min(nearest, distance_to(outline, x, y))
+    }
+  }
+
+  nearest
+}
+
+type Near = Int where -9 <= it <= 9
+type Spot { x: Near, y: Near }
+type MoreSpots = List<Spot> where it.size <= 5
+type SmallCell = Int where 1 <= it <= 5
+type SmallMargin = Int where 0 <= it <= 4
+
+test "a mask takes the cells within the margin of any outline, and no others" (
+  spots: [Spot; 3],
+  more: MoreSpots,
+  cell_mm: SmallCell,
+  margin_mm: SmallMargin,
+) {
+  outline = (spots.map(spot => spot) + more).map(spot => Corner { x: spot.x, y: spot.y })
+  if outline.all(c => c.x == outline[0].x) or outline.all(c => c.y == outline[0].y) {
+    expect Legacy.make_mask(outline, cell_mm, margin_mm) fails glue.LibraryError { .. }
+    return
+  }
+
+  mask = Legacy.make_mask(outline, cell_mm, margin_mm)
+  for x in -1..=mask.length {
+    for y in -1..=mask.width {
+      (low_x, low_y) = (mask.origin.x + x * cell_mm, mask.origin.y + y * cell_mm)
+      distance = sampled_distance(outline, low_x, low_y, cell_mm)
+      if distance <= F64(margin_mm) { expect mask.takes(x, y) }
+
+      // Every point of a cell is within 0.36 mm of a sample.
+      if distance > F64(margin_mm) + 0.36 { expect not mask.takes(x, y) }
+    }
+  }
+}
