@@ -1,6 +1,6 @@
 // The old C module, which is in legacy/. legacy.c answers this port by calling it.
 import glue
-import ./mask { Mask }
+import ./mask { Mask, Side }
 
 // These are the limits in legacy/cutroom.h, within which its arithmetic can't overflow.
 pub type Coordinate = Int where -10_000 <= it <= 10_000
@@ -9,7 +9,15 @@ pub type Margin = Int where 0 <= it <= 1000
 
 pub data Corner { x: Coordinate, y: Coordinate }
 
+// A mask's bounding box, in cells. A turned one has its length and its width swapped.
+pub data Bounds { length: Side, width: Side, may_lie_as_drawn: Bool, may_lie_turned: Bool }
+pub data Spot { x: Size, y: Size, is_turned: Bool }
+
 pub port Legacy {
   make_mask(outline: [Corner], cell_mm: CellSize, margin_mm: Margin) readonly -> Mask
     fails glue.LibraryError
+
+  // Returns a spot for each box, in the same order.
+  pack_boxes(boxes: [Bounds], cloth_width: Side) readonly -> List<Spot> fails glue.LibraryError
+    guarded claim if succeeds { result.size == boxes.size }
 }

@@ -77,18 +77,18 @@ fn sampled_distance(outline: [Corner], low_x: Int, low_y: Int, cell_mm: Int) -> 
 }
 
 type Near = Int where -9 <= it <= 9
-type Spot { x: Near, y: Near }
-type MoreSpots = List<Spot> where it.size <= 5
+type Dot { x: Near, y: Near }
+type MoreDots = List<Dot> where it.size <= 5
 type SmallCell = Int where 1 <= it <= 5
 type SmallMargin = Int where 0 <= it <= 4
 
 test "a mask takes the cells within the margin of any outline, and no others" (
-  spots: [Spot; 3],
-  more: MoreSpots,
+  dots: [Dot; 3],
+  more: MoreDots,
   cell_mm: SmallCell,
   margin_mm: SmallMargin,
 ) {
-  outline = (spots.map(spot => spot) + more).map(spot => Corner { x: spot.x, y: spot.y })
+  outline = (dots.map(dot => dot) + more).map(dot => Corner { x: dot.x, y: dot.y })
   if outline.all(c => c.x == outline[0].x) or outline.all(c => c.y == outline[0].y) {
     expect Legacy.make_mask(outline, cell_mm, margin_mm) fails glue.LibraryError { .. }
     return
@@ -104,5 +104,33 @@ test "a mask takes the cells within the margin of any outline, and no others" (
       // Every point of a cell is within 0.36 mm of a sample.
       if distance > F64(margin_mm) + 0.36 { expect not mask.takes(x, y) }
     }
+  }
+}
+
+fn fixed(length: Side, width: Side) -> Bounds {
+  Bounds { length, width, may_lie_as_drawn: true, may_lie_turned: false }
+}
+
+fn packed(boxes: [Bounds], cloth_width: Side) -> List<(Int, Int, Bool)> {
+  Legacy.pack_boxes(boxes, cloth_width).map(spot => (Int(spot.x), Int(spot.y), spot.is_turned))
+}
+
+test "boxes go longest first, each in the first column with room" {
+  expect packed([fixed(2, 4), fixed(9, 6), fixed(5, 5), fixed(5, 5)], 10)
+    == [(0, 6, false), (0, 0, false), (9, 0, false), (9, 5, false)]
+  expect packed([], 10).is_empty()
+}
+
+test "a box turns if that makes it shorter and it still fits, or if it has to" {
+  expect packed([Bounds { ..fixed(8, 3), may_lie_turned: true }], 8) == [(0, 0, true)]
+  expect packed([Bounds { ..fixed(8, 3), may_lie_turned: true }], 7) == [(0, 0, false)]
+  expect packed([Bounds { ..fixed(3, 8), may_lie_turned: true }], 7) == [(0, 0, true)]
+  expect packed([Bounds { ..fixed(3, 8), may_lie_as_drawn: false, may_lie_turned: true }], 8)
+    == [(0, 0, true)]
+}
+
+test "a box that fits in no allowed way is refused" {
+  expect packed([fixed(3, 8)], 7) fails glue.LibraryError {
+    message: "a box is wider than the cloth",
   }
 }
