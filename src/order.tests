@@ -1,0 +1,61 @@
+const yoke = `{"name":"yoke","quantity":2,"hand":"left_only","grain":"crosswise","outline":[[0,0],[90,0],[0,-40]]}`
+
+fn order_of(pieces: Str) -> Text {
+  `{"cloth":{"width_mm":1500,"direction":"one_way"},"margin_mm":3,"pieces":[` + pieces + "]}"
+}
+
+test "an order is read, with cells of 5 mm unless it says otherwise" {
+  piece = Piece {
+    name: "yoke",
+    quantity: 2,
+    hand: :left_only,
+    grain: :crosswise,
+    outline: [(0, 0), (90, 0), (0, -40)],
+  }
+
+  cloth = Cloth { width_mm: 1500, direction: :one_way }
+  expect read(order_of(yoke)) == Order { cloth, margin_mm: 3, cell_mm: 5, pieces: [piece] }
+}
+
+test "an outline may repeat a point, or end where it began" {
+  order = read(order_of(yoke.replace("[90,0],[0,-40]", "[90,0],[90,0],[0,-40],[0,0],[0,0]")))
+  expect order.pieces[0].corners().map(p => (p.x, p.y)) == [(0, 0), (90, 0), (0, -40)]
+}
+
+test "a value that's missing, misspelled or out of range is refused, and named" {
+  (right, wrong, path) = each(
+    (`"hand":"left_only",`, "", "pieces[0].hand"),
+    ("left_only", "left", "pieces[0].hand"),
+    (`"grain":"crosswise",`, "", "pieces[0].grain"),
+    (`,"direction":"one_way"`, "", "cloth.direction"),
+    (`"quantity":2`, `"quantity":0`, "pieces[0].quantity"),
+    (`"quantity":2`, `"quantity":65536`, "pieces[0].quantity"),
+    ("yoke", " ", "pieces[0].name"),
+    ("yoke", `yo\u001bke`, "pieces[0].name"),
+    ("90", "10001", "pieces[0].outline[1][0]"),
+    ("90", "90.5", "pieces[0].outline[1][0]"),
+    ("1500", "0", "cloth.width_mm"),
+    (`"margin_mm":3`, `"margin_mm":-1`, "margin_mm"),
+    (`"margin_mm":3`, `"margin_mm":3,"cell_mm":0`, "cell_mm"),
+    (`"margin_mm":3`, `"margin_mm":3,"cells_mm":2`, "cells_mm"),
+  )
+
+  _ = read(order_of(yoke).replace(right, wrong)) catch json.Error(e) {
+    expect e.path == path
+    return
+  }
+
+  panic("the order was accepted")
+}
+
+test "an order that can't be cut as written is refused" {
+  expect read(order_of("")) fails Mistake.no_pieces
+  expect read(order_of("{yoke},{yoke.replace("yoke", "Yoke ")}")) fails Mistake.repeated_name(
+    "Yoke "
+  )
+  expect read(order_of(yoke.replace("[0,-40]", "[0,0]"))) fails Mistake.too_few_corners("yoke")
+  expect read(order_of(yoke.replace("[0,-40]", "[40,0]"))) fails Mistake.tangled("yoke", Point {
+    x: 40,
+    y: 0,
+  })
+}
