@@ -1,4 +1,5 @@
 import ./geometry { Point }
+import ./pose { Pose }
 
 // The longest outline with the widest margins, in the smallest cells.
 pub type Side = Int where 1 <= it <= 22_000
@@ -14,4 +15,23 @@ pub data Mask {
 // A cell outside the mask's box is free.
 pub fn Mask.takes(self, x: Int, y: Int) -> Bool {
   0 <= x < @length and 0 <= y < @width and @cells[y * @length + x] != 0
+}
+
+// The cell at the opposite corner from (0, 0).
+pub fn Mask.far_cell(self) -> Point { Point { x: @length - 1, y: @width - 1 } }
+
+// The cells that the mask spans along the roll, and across it, in this pose.
+pub fn Mask.along(self, pose: Pose) -> Side {
+  if pose.turn.is_sideways { @width } else { @length }
+}
+
+pub fn Mask.across(self, pose: Pose) -> Side {
+  if pose.turn.is_sideways { @length } else { @width }
+}
+
+// Like `takes`, for the mask in this pose, with its box's lowest corner at (0, 0).
+pub fn Mask.takes_posed(self, pose: Pose, x: Int, y: Int) -> Bool {
+  if not (0 <= x < @along(pose) and 0 <= y < @across(pose)) { return false }
+  drawn = pose.undo(Point { x, y }, @far_cell())
+  @takes(drawn.x, drawn.y)
 }

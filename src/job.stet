@@ -1,0 +1,60 @@
+// An order on the grid: its pieces' masks, as the old module makes them, and the cloth in cells.
+import ./legacy { Corner, Legacy }
+import ./mask { Mask }
+import ./order { Order }
+import ./pose { Pose }
+
+// masks[i] belongs to order.pieces[i].
+pub type Job { pub readonly order: Order, pub readonly masks: List<Mask> }
+  where masks.size == order.pieces.size
+
+pub data TooWide { name: Text, needed_mm: Int, usable_mm: Int }
+
+pub TooWide is Shown {
+  fn text(self) -> Text {
+    "\"{@name}\" needs {@needed_mm} mm across the cloth with its margins, and there are {@usable_mm} mm"
+  }
+}
+
+// Fails unless every piece fits across the cloth in some pose that it's allowed.
+pub fn Job.new(order: Order) -> Job {
+  claim if succeeds { result.order == order }
+
+  masks = order.pieces.map(piece => {
+    Legacy.make_mask(piece.outline.map(((x, y)) => Corner { x, y }), order.cell_mm, order.margin_mm)
+  })
+
+  job = Job { order, masks }
+  for index, mask in job.masks {
+    narrowest = job.allowed_poses(index).map(pose => mask.across(pose)).min()
+      else panic("every grain allows some pose")
+    if narrowest > job.width() {
+      fail TooWide {
+        name: order.pieces[index].name,
+        needed_mm: narrowest * order.cell_mm,
+        usable_mm: job.width() * order.cell_mm,
+      }
+    }
+  }
+
+  job
+}
+
+// The cells across the cloth. A strip at the far edge that's narrower than a cell goes unused.
+pub fn Job.width(self) -> Size {
+  claim result * @order.cell_mm <= @order.cloth.width_mm < (result + 1) * @order.cell_mm
+
+  @order.cloth.width_mm / @order.cell_mm
+}
+
+pub fn Job.allowed_poses(self, index: Size) -> List<Pose> {
+  piece = @order.pieces[index]
+  pose.allowed(piece.hand, piece.grain, @order.cloth.direction)
+}
+
+// Each piece's index, as many times as it was ordered.
+pub fn Job.copies(self) -> List<Size> {
+  var copies = List<Size>()
+  for index, piece in @order.pieces { copies.grow_by(piece.quantity, index) }
+  copies
+}
