@@ -20,7 +20,11 @@ pub fn bar(quantity: Quantity, length: Int) -> Piece {
   piece("bar", quantity, [(0, 0), (length, 0), (length, 1), (0, 1)])
 }
 
-// A job with cells of 10 mm and no margin.
+// An order with cells of 10 mm and no margin.
+pub fn order_of(width_mm: ClothWidth, direction: Direction, pieces: [Piece]) -> Order {
+  Order { cloth: Cloth { width_mm, direction }, margin_mm: 0, cell_mm: 10, pieces }
+}
+
 pub fn job_of(width_mm: ClothWidth, direction: Direction, pieces: [Piece]) -> Job {
-  Job(Order { cloth: Cloth { width_mm, direction }, margin_mm: 0, cell_mm: 10, pieces })
+  Job(order_of(width_mm, direction, pieces))
 }
