@@ -1,0 +1,51 @@
+// A mask in one pose, as runs of cells along the roll. That's the form in which it slides quickly.
+import ./job { Job }
+import ./mask { Mask, Side }
+import ./pose { Pose }
+
+pub data Run { row: Size, start: Size, length: Side }
+
+pub data Shape {
+  pose: Pose,
+  along: Side,
+  across: Side,
+  centre: Int,  // the mean x of its cells
+  runs: List<Run>,
+}
+
+pub fn Shape.new(mask: Mask, pose: Pose) -> Shape {
+  (along, across) = (mask.along(pose), mask.across(pose))
+  var runs = List<Run>(), area = 0, moment = 0
+  for row in 0..across {
+    for x in 0..along {
+      if not mask.takes_posed(pose, x, row) { continue }
+      area += 1
+      moment += x
+      if mask.takes_posed(pose, x - 1, row) {
+        runs[runs.size - 1].length += 1
+      } else {
+        runs.push(Run { row, start: x, length: 1 })
+      }
+    }
+  }
+
+  // Neighbouring rows tend to fit or collide together. In this order, by the row's bits read
+  // backwards, each run is far from those before it, so the first few find most collisions.
+  runs.sort_by(run => u64(run.row).reverse_bits())
+  Shape { pose, along, across, centre: moment / area, runs }
+}
+
+pub fn Shape.area(self) -> Int { @runs.sum(run => Int(run.length)) }
+
+// The different shapes that a piece may take and that fit across the cloth. Of two poses that give
+// the same cells, the first is kept, so a symmetrical piece isn't mirrored for nothing.
+pub fn all_of(job: Job, piece: Size) -> List<Shape> {
+  var shapes = List<Shape>()
+  for pose in job.allowed_poses(piece) {
+    if job.masks[piece].across(pose) > job.width() { continue }
+    shape = Shape(job.masks[piece], pose)
+    if not shapes.any(other => other.runs == shape.runs) { shapes.push(shape) }
+  }
+
+  shapes
+}
