@@ -3,9 +3,12 @@ import ./boxes
 import ./job { Job }
 import ./layout { Fault, Layout, is_sound }
 import ./order { Order }
+import ./search
 
-pub type Plan { pub readonly job: Job, pub readonly boxed: Layout }
+pub type Plan { pub readonly job: Job, pub readonly boxed: Layout, pub readonly nested: Layout }
   claim is_sound(@job, @boxed)
+  claim is_sound(@job, @nested)
+  claim @nested.length <= @boxed.length
 
 pub data BadOldLayout { fault: Fault }
 
@@ -20,5 +23,10 @@ pub fn Plan.new(order: Order) -> Plan {
   boxed = boxes.pack(job) catch Fault(fault) { fail BadOldLayout { fault } }
   if boxed.find_fault(job) is some(fault) { fail BadOldLayout { fault } }
 
-  Plan { job, boxed }
+  found = search.nest(job)
+  if found.find_fault(job) is some(fault) { panic("the nested layout {fault.description}") }
+
+  // Sliding is greedy, so now and then the old layout is shorter. Then that's the one to cut.
+  nested = if found.length <= boxed.length { found } else { boxed }
+  Plan { job, boxed, nested }
 }

@@ -1,6 +1,6 @@
 import ./legacy { Legacy, Spot }
 import ./order { Piece }
-import ./samples { bar, hook, order_of }
+import ./samples { Sample, bar, hook, order_of, piece }
 
 test "the old method leaves a piece's whole box to it" {
   expect Plan(order_of(20, :two_way, [hook(2)])).boxed.length == 6
@@ -27,4 +27,24 @@ test "a wrong answer from the old module is refused" {
   }
 
   panic("the layout was accepted")
+}
+
+test "nesting uses the hollows that boxes waste" {
+  plan = Plan(order_of(20, :two_way, [hook(4)]))
+  expect (plan.boxed.length, plan.nested.length) == (12, 8)
+}
+
+test "the old layout is kept where sliding does worse" {
+  // By area, the wall comes second, and keeps the bar from lying beside the block.
+  block = piece("block", 1, [(0, 0), (4, 0), (4, 2), (0, 2)])
+  wall = piece("wall", 1, [(0, 0), (2, 0), (2, 3), (0, 3)])
+  plan = Plan(order_of(30, :one_way, [block, wall, bar(1, 5)]))
+  expect (search.nest(plan.job).length, plan.boxed.length) == (11, 7)
+  expect plan.nested == plan.boxed
+}
+
+// The claims hold because of a check, so this shows that both methods do pass it.
+test "every order whose pieces fit gets a plan" (sample: Sample) {
+  order = sample.order()
+  expect Plan(order).nested.placements.size == order.pieces.sum(piece => Int(piece.quantity))
 }
