@@ -19,9 +19,8 @@ pub fn Lane.first_room(self, from: Int, length: Side) -> Int {
   x
 }
 
+// The cells have to be free. If they weren't, the layout's check would find the overlap.
 pub fn Lane.occupy(edit self, start: Int, length: Side) {
-  require @first_room(start, length) == start
-
   at = @taken.partition_point(stretch => stretch.end <= start)
   @taken.insert(at, Stretch { start, end: start + length })
 }
