@@ -30,3 +30,11 @@ pub fn Plan.new(order: Order) -> Plan {
   nested = if found.length <= boxed.length { found } else { boxed }
   Plan { job, boxed, nested }
 }
+
+pub fn Plan.boxed_mm(self) -> Int { @boxed.length * @job.order.cell_mm }
+
+pub fn Plan.nested_mm(self) -> Int {
+  claim result <= @boxed_mm()
+
+  @nested.length * @job.order.cell_mm
+}

@@ -1,0 +1,40 @@
+// The plan as text: the cloth that each method needs, and where each piece lies.
+import unicode
+import ./layout { Placement }
+import ./outline
+import ./plan { Plan }
+
+pub fn text(plan: Plan) -> Text {
+  var rows: List<List<Text>> = [["#", "Piece", "Along (mm)", "Across (mm)", "Turn", "Mirrored"]]
+  for index, placement in plan.nested.placements { rows.push(row(plan, index + 1, placement)) }
+  lengths(plan) + "\n" + unicode.format_table(rows, [:right, :left, :right, :right, :right])
+}
+
+fn lengths(plan: Plan) -> Text {
+  saved = plan.boxed_mm() - plan.nested_mm()
+  per_mille = 1000 * saved / plan.boxed_mm()  // Rounding down never overstates the saving.
+  rows: List<List<Text>> = [
+    ["Bounding boxes", "{plan.boxed_mm()} mm"],
+    ["Nested", "{plan.nested_mm()} mm"],
+    ["Saved", "{saved} mm", "({per_mille / 10}.{per_mille % 10}%)"],
+  ]
+
+  unicode.format_table(rows, [:left, :right])
+}
+
+fn row(plan: Plan, number: Int, placement: Placement) -> List<Text> {
+  corners = outline.on_cloth(plan.job, placement)
+  [
+    "{number}",
+    plan.job.order.pieces[placement.piece].name,
+    span(corners.map(corner => corner.x)),
+    span(corners.map(corner => corner.y)),
+    "{placement.pose.turn.degrees}",
+    if placement.pose.is_mirrored { "yes" } else { "no" },
+  ]
+}
+
+fn span(values: [Int]) -> Text {
+  (some(low), some(high)) = (values.min(), values.max()) else panic("an outline has corners")
+  "{low}-{high}"
+}
