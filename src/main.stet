@@ -7,10 +7,13 @@ import ./job
 import ./order
 import ./plan { Plan }
 import ./report
+import ./search { Effort, Tries }
 
 // Nests garment pieces along a roll of cloth, and compares that with packing their bounding boxes.
 data Options {
   file: cli.FileOrDash,  // the order, in JSON, or - for standard input
+  tries: Tries?,         // how many orders of the pieces to try
+  seed: u64 = 1,         // another seed tries other orders
 }
 
 Options is cli.Cli { file as "ORDER" }
@@ -32,7 +35,10 @@ fn main() -> u8 {
     return stop(:unreadable, "{e}")
   }
 
-  cutting_plan = Plan(order.read(source)) catch e {
+  cutting_plan = Plan(order.read(source), Effort {
+    tries: options.tries,
+    seed: options.seed,
+  }) catch e {
     return match e {
       json.Error(error) => stop(:bad_order, "{error}")
       order.Mistake(mistake) => stop(:bad_order, "{mistake}")

@@ -46,11 +46,12 @@ test "a bad order exits with 1, and prints no layout" with scenarios {
   })
 }
 
-test "a missing file or operand exits with 2" with scenarios {
+test "a missing file or a wrong command line exits with 2" with scenarios {
   with_tool(() => {
     expect run_command("x")
       == CommandResult { exit_code: 2, stderr: "nest: \"x\": no such file or folder\n" }
     expect run_command("").exit_code == 2
+    expect run_command("hooks.json --tries 0").exit_code == 2
   })
 }
 
@@ -58,7 +59,7 @@ test "a damaged order is either planned or refused" (position: u16, new_byte: u8
   var source = copy hooks.bytes
   index = Int(position) % source.size
   if new_byte is some(byte) { source[index] = byte } else { source.truncate(index) }
-  _ = Plan(order.read(source)) catch e {
+  _ = Plan(order.read(source), Effort { tries: 5 }) catch e {
     expect e is json.Error(_) | order.Mistake(_) | job.TooWide(_)
     return
   }

@@ -3,7 +3,7 @@ import ./boxes
 import ./job { Job }
 import ./layout { Fault, Layout, is_sound }
 import ./order { Order }
-import ./search
+import ./search { Effort }
 
 pub type Plan { pub readonly job: Job, pub readonly boxed: Layout, pub readonly nested: Layout }
   claim is_sound(@job, @boxed)
@@ -16,14 +16,14 @@ pub BadOldLayout is Shown {
   fn text(self) -> Text { "the old module's layout {@fault.description}" }
 }
 
-pub fn Plan.new(order: Order) -> Plan {
+pub fn Plan.new(order: Order, effort: Effort = Effort {}) -> Plan {
   claim if succeeds { result.job.order == order }
 
   job = Job(order)
   boxed = boxes.pack(job) catch Fault(fault) { fail BadOldLayout { fault } }
   if boxed.find_fault(job) is some(fault) { fail BadOldLayout { fault } }
 
-  found = search.nest(job)
+  found = search.nest(job, effort)
   if found.find_fault(job) is some(fault) { panic("the nested layout {fault.description}") }
 
   // Sliding is greedy, so now and then the old layout is shorter. Then that's the one to cut.

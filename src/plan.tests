@@ -38,13 +38,14 @@ test "the old layout is kept where sliding does worse" {
   // By area, the wall comes second, and keeps the bar from lying beside the block.
   block = piece("block", 1, [(0, 0), (4, 0), (4, 2), (0, 2)])
   wall = piece("wall", 1, [(0, 0), (2, 0), (2, 3), (0, 3)])
-  plan = Plan(order_of(30, :one_way, [block, wall, bar(1, 5)]))
-  expect (search.nest(plan.job).length, plan.boxed.length) == (11, 7)
+  plan = Plan(order_of(30, :one_way, [block, wall, bar(1, 5)]), Effort { tries: 1 })
+  expect (search.nest(plan.job, Effort { tries: 1 }).length, plan.boxed.length) == (11, 7)
   expect plan.nested == plan.boxed
 }
 
 // The claims hold because of a check, so this shows that both methods do pass it.
-test "every order whose pieces fit gets a plan" (sample: Sample) {
+test "every order whose pieces fit gets a plan" (sample: Sample, seed: u64) {
   order = sample.order()
-  expect Plan(order).nested.placements.size == order.pieces.sum(piece => Int(piece.quantity))
+  plan = Plan(order, Effort { tries: 30, seed })
+  expect plan.nested.placements.size == order.pieces.sum(piece => Int(piece.quantity))
 }
