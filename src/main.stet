@@ -3,20 +3,24 @@ import glue
 import io
 import json
 import system
+import ./export
 import ./job
 import ./order
 import ./plan { Plan }
 import ./report
 import ./search { Effort, Tries }
 
+type Format = text | json
+
 // Nests garment pieces along a roll of cloth, and compares that with packing their bounding boxes.
 data Options {
-  file: cli.FileOrDash,  // the order, in JSON, or - for standard input
-  tries: Tries?,         // how many orders of the pieces to try
-  seed: u64 = 1,         // another seed tries other orders
+  file: cli.FileOrDash,    // the order, in JSON, or - for standard input
+  format: Format = :text,  // what to print
+  tries: Tries?,           // how many orders of the pieces to try
+  seed: u64 = 1,           // another seed tries other orders
 }
 
-Options is cli.Cli { file as "ORDER" }
+Options is cli.Cli { file as "ORDER", format as "--format" }
 
 table Exit   | code: u8 {
   bad_order  | 1
@@ -27,6 +31,13 @@ table Exit   | code: u8 {
 
 fn stop(exit: Exit, message: Str) -> u8 {
   io.report(exit.code, "nest: {system.unquoted_line(message)}")
+}
+
+fn render(cutting_plan: Plan, format: Format) -> Text {
+  match format {
+    :text => report.text(cutting_plan)
+    :json => export.text(cutting_plan)
+  }
 }
 
 fn main() -> u8 {
@@ -48,7 +59,7 @@ fn main() -> u8 {
     }
   }
 
-  io.with_stdout(add => add(report.text(cutting_plan))) catch e {
+  io.with_stdout(add => add(render(cutting_plan, options.format))) catch e {
     return stop(:no_output, "the output is incomplete: {e}")
   }
 

@@ -33,6 +33,19 @@ test "it prints both lengths and the layout" with scenarios {
   })
 }
 
+test "JSON has each outline as it lies on the cloth" with scenarios {
+  stdout = `{"cloth_width_mm":200,"bounding_box_length_mm":600,"nested_length_mm":400,"cuts":[`
+    + `{"piece":"hook","turn_degrees":0,"is_mirrored":false,`
+    + `"outline":[[0,0],[300,0],[300,100],[100,100],[100,200],[0,200]]},`
+    + `{"piece":"hook","turn_degrees":180,"is_mirrored":false,`
+    + `"outline":[[400,200],[100,200],[100,100],[300,100],[300,0],[400,0]]}]}`
+    + "\n"
+
+  with_tool(() => {
+    expect run_command("hooks.json --format json") == CommandResult { stdout }
+  })
+}
+
 test "a bad order exits with 1, and prints no layout" with scenarios {
   (right, wrong, message) = each(
     (`"quantity": 2`, `"quantity": 0`, `"pieces[0].quantity": must be at least 1`),
