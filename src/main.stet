@@ -6,11 +6,12 @@ import system
 import ./export
 import ./job
 import ./order
+import ./picture
 import ./plan { Plan }
 import ./report
 import ./search { Effort, Tries }
 
-type Format = text | json
+type Format = text | json | svg
 
 // Nests garment pieces along a roll of cloth, and compares that with packing their bounding boxes.
 data Options {
@@ -37,6 +38,7 @@ fn render(cutting_plan: Plan, format: Format) -> Text {
   match format {
     :text => report.text(cutting_plan)
     :json => export.text(cutting_plan)
+    :svg => picture.text(cutting_plan)
   }
 }
 

@@ -18,9 +18,13 @@ expect_text() {
   grep -qF -- "$2" "$1" || { echo "expected '$2' in $1, but got: $(cat "$1")"; exit 1; }
 }
 
-expect_exit 0 "$PROGRAM" "$(dirname "$0")/../examples/outfits.json"
+example="$(dirname "$0")/../examples/outfits.json"
+expect_exit 0 "$PROGRAM" "$example"
 expect_text out 'Bounding boxes'
 expect_text out 'trouser back, left'
+
+expect_exit 0 "$PROGRAM" "$example" --format svg --tries 4
+python3 -c 'import xml.dom.minidom as xml; assert len(xml.parse("out").getElementsByTagName("polygon")) == 60'
 
 expect_exit 2 "$PROGRAM" missing
 expect_text err 'no such file or folder'
