@@ -1,5 +1,6 @@
 // These tests run the real main, and the real C module, on a simulated machine.
 import server/scenarios { CommandResult, run_command }
+import ./legacy { Legacy, Spot }
 
 const hooks = """
   \{
@@ -65,6 +66,15 @@ test "a missing file or a wrong command line exits with 2" with scenarios {
       == CommandResult { exit_code: 2, stderr: "nest: \"x\": no such file or folder\n" }
     expect run_command("").exit_code == 2
     expect run_command("hooks.json --tries 0").exit_code == 2
+  })
+}
+
+test "a wrong layout from the old module exits with 4, and isn't printed" with scenarios {
+  spot = Spot { x: 0, y: 0, is_turned: false }
+  Legacy.pack_boxes.answer_next([spot, spot])
+  stderr = "nest: the old module's layout has two pieces that overlap\n"
+  with_tool(() => {
+    expect run_command("hooks.json") == CommandResult { exit_code: 4, stderr }
   })
 }
 
