@@ -7,6 +7,9 @@
 - **Is the margin for each piece, or shared?** It's taken to be each piece's own, so two outlines
   are at least two margins apart, and an outline is at least one margin from the cloth's edge.
 - **Are whole millimetres fine enough?** An order with a fraction is refused, and never rounded.
+- **Should `free` pieces follow the nap?** They're taken to be hidden ones, such as pocket bags, so
+  they may take any quarter turn even on one-way cloth. There's no bias grain: draw such a piece at
+  45° and call it `lengthwise`.
 
 ## What must always hold
 1. I get every piece in the quantity that I ordered, and nothing else.
@@ -15,3 +18,19 @@
 4. A left-only or right-only piece is never mirrored.
 5. Every piece lies in the fabric direction that it requires.
 6. The layout never uses more cloth than the old packing of bounding boxes.
+
+## Other rules
+- The old module's arithmetic limits a coordinate to ±10,000 mm, and a cell or a margin to 1,000 mm.
+  The cloth is at most 10,000 mm wide, and a quantity is from 1 to 65,535.
+- An order is refused if it has no pieces, an unknown field, a blank name, a name with control
+  characters, or two names that differ only in case or outer spaces.
+- Only `cell_mm` has a default. A wrong guess at a hand, a grain or a direction would spoil cloth.
+- An outline may run either way, and may repeat a point at once or end on its first. It needs three
+  corners, has no holes, and is refused if it crosses or touches itself.
+- The whole order is refused if one piece doesn't fit across the cloth in any pose that it's allowed.
+- Lengths are whole cells, and a strip at the cloth's far edge that's narrower than a cell is unused.
+- The same order, tries and seed give the same layout on any number of cores. With the same seed,
+  more tries never need more cloth.
+- Without `--tries`, it tries 60,000 orders divided by the number of pieces to cut, but from 4 to 2,000.
+- Pieces are numbered in order along the roll. The report's ranges are the outline's, without its
+  margin, and its percentage is rounded down.
