@@ -46,9 +46,7 @@ pub proof fn the_drawing_stays_in_its_cells(
   spec x = placement.x + posed.x
   spec y = placement.y + posed.y
   claim placement.covers(job, x, y)
-  claim is_in_cell(cut, Point { x: 0, y: 0 }, job.order.cell_mm, x, y) by {
-    cases placement.pose.turn
-  }
+  claim is_in_cell(cut, Point { x: 0, y: 0 }, job.order.cell_mm, x, y)
 }
 
 pub proof fn only_mirroring_changes_the_hand(
@@ -63,8 +61,5 @@ pub proof fn only_mirroring_changes_the_hand(
     cut[2] == locate(job, placement, drawn[2])
 
   spec before = bend(drawn[0], drawn[1], drawn[2])
-  claim bend(cut[0], cut[1], cut[2])
-      == if placement.pose.is_mirrored { -before } else { before } by {
-    cases placement.pose.turn
-  }
+  claim bend(cut[0], cut[1], cut[2]) == if placement.pose.is_mirrored { -before } else { before }
 }
