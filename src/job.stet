@@ -2,11 +2,19 @@
 import ./legacy { Corner, Legacy }
 import ./mask { Mask }
 import ./order { Order }
+import ./pattern { Flaw, is_mask_of }
 import ./pose { Pose }
 
 // masks[i] belongs to order.pieces[i].
 pub type Job { pub readonly order: Order, pub readonly masks: List<Mask> }
   where masks.size == order.pieces.size
+  claim every index, mask in @masks { is_mask_of(@order.pattern(index), mask) }
+
+pub data BadMask { name: Text, flaw: Flaw }
+
+pub BadMask is Shown {
+  fn text(self) -> Text { "the old module's mask of \"{@name}\" {@flaw.description}" }
+}
 
 pub data TooWide { name: Text, needed_mm: Int, usable_mm: Int }
 
@@ -16,13 +24,20 @@ pub TooWide is Shown {
   }
 }
 
-// Fails unless every piece fits across the cloth in some pose that it's allowed.
+// Fails unless every mask passes its check, and fits across the cloth in some pose that it's
+// allowed.
 pub fn Job.new(order: Order) -> Job {
   claim if succeeds { result.order == order }
 
   masks = order.pieces.map(piece => {
     Legacy.make_mask(piece.outline.map(((x, y)) => Corner { x, y }), order.cell_mm, order.margin_mm)
   })
+
+  for index, mask in masks {
+    if order.pattern(index).find_flaw(mask) is some(flaw) {
+      fail BadMask { name: order.pieces[index].name, flaw }
+    }
+  }
 
   job = Job { order, masks }
   for index, mask in job.masks {

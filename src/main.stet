@@ -57,6 +57,7 @@ fn main() -> u8 {
       order.Mistake(mistake) => stop(:bad_order, "{mistake}")
       job.TooWide(too_wide) => stop(:bad_order, "{too_wide}")
       glue.LibraryError(error) => stop(:old_module, "the old module failed: {error.message}")
+      job.BadMask(bad) => stop(:old_module, "{bad}")
       plan.BadOldLayout(bad) => stop(:old_module, "{bad}")
     }
   }

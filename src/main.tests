@@ -1,6 +1,8 @@
 // These tests run the real main, and the real C module, on a simulated machine.
 import server/scenarios { CommandResult, run_command }
+import ./geometry { Point }
 import ./legacy { Legacy, Spot }
+import ./mask { Mask }
 
 const hooks = """
   \{
@@ -73,6 +75,21 @@ test "a wrong layout from the old module exits with 4, and isn't printed" with s
   spot = Spot { x: 0, y: 0, is_turned: false }
   Legacy.pack_boxes.answer_next([spot, spot])
   stderr = "nest: the old module's layout has two pieces that overlap\n"
+  with_tool(() => {
+    expect run_command("hooks.json") == CommandResult { exit_code: 4, stderr }
+  })
+}
+
+test "a wrong mask from the old module exits with 4, and no layout is printed" with scenarios {
+  right = Mask { origin: Point { x: 0, y: 0 }, length: 3, width: 2, cells: [1, 1, 1, 1, 0, 0] }
+  wrong_box = "doesn't have the box of its outline and margin"
+  (wrong, flaw) = each(
+    (Mask { ..right, origin: Point { x: 0, y: 50 } }, wrong_box),
+    (Mask { ..right, length: 2, width: 3 }, wrong_box),  // The order isn't to blame for this width.
+  )
+
+  Legacy.make_mask.answer_next(wrong)
+  stderr = "nest: the old module's mask of \"hook\" {flaw}\n"
   with_tool(() => {
     expect run_command("hooks.json") == CommandResult { exit_code: 4, stderr }
   })

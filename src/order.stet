@@ -3,6 +3,7 @@ import json { Json }
 import unicode
 import ./geometry { Point }
 import ./legacy { CellSize, Coordinate, Margin }
+import ./pattern { Pattern }
 import ./pose { Direction, Grain, Hand }
 
 pub type ClothWidth = Int where 1 <= it <= 10_000
@@ -48,6 +49,10 @@ pub fn Piece.corners(self) -> List<Point> {
   corners.dedup()
   if corners.size > 1 and corners[0] == corners[corners.size - 1] { _ = corners.pop() }
   corners
+}
+
+pub fn Order.pattern(self, index: Size) -> Pattern {
+  Pattern { corners: @pieces[index].corners(), margin_mm: @margin_mm, cell_mm: @cell_mm }
 }
 
 pub fn read(source: [u8]) -> Order {

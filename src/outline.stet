@@ -1,7 +1,8 @@
 // From cells back to millimetres: the lines on the cloth that are cut.
 import ./geometry { Point }
 import ./job { Job }
-import ./layout { Placement }
+import ./layout { Layout, Placement, is_sound }
+import ./pattern
 import ./pose { bend }
 
 // Where a point of the piece's drawing lies on the cloth. (0, 0) is a corner of the roll's start.
@@ -18,6 +19,23 @@ pub fn locate(job: Job, placement: Placement, drawn: Point) -> Point {
 // The corners to cut along, in the order in which they were drawn.
 pub fn on_cloth(job: Job, placement: Placement) -> List<Point> {
   job.order.pieces[placement.piece].corners().map(corner => locate(job, placement, corner))
+}
+
+// This is about the numbers that are printed, and mentions no mask.
+pub proof fn every_corner_is_a_margin_inside_the_cloth(job: Job, layout: Layout, index: Size) {
+  require is_sound(job, layout), index < layout.placements.size
+
+  spec margin = job.order.margin_mm
+  claim every corner in on_cloth(job, layout.placements[index]) {
+    margin <= corner.x <= layout.length * job.order.cell_mm - margin
+      and margin <= corner.y <= job.order.cloth.width_mm - margin
+  }
+
+  placement = layout.placements[index]
+  (mask, cell) = (job.masks[placement.piece], job.order.cell_mm)
+  prove pattern.is_in_box(job.order.pattern(placement.piece), mask)
+  mul_monotonic(placement.x + mask.along(placement.pose), layout.length, cell)
+  mul_monotonic(placement.y + mask.across(placement.pose), job.width(), cell)
 }
 
 // Whether the point is in, or on the rim of, that cell of a grid that starts at `origin`.
