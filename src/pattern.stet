@@ -1,5 +1,7 @@
 // What a mask owes to its piece's outline and margin, and the check that the old module's masks
 // meet that. The layout's rules are about masks, so they're worth nothing without this.
+part proofs/pattern
+
 import ./geometry { Point }
 import ./legacy { CellSize, Margin }
 import ./mask { Mask, Side }
@@ -7,10 +9,23 @@ import ./mask { Mask, Side }
 // All that a mask is made from.
 pub data Pattern { corners: List<Point>, margin_mm: Margin, cell_mm: CellSize }
 
+data Edge { from: Point, to: Point }
+
+fn Pattern.edge(self, index: Size) -> Edge {
+  require index < @corners.size
+
+  Edge {
+    from: @corners[index],
+    to: @corners[if index + 1 < @corners.size { index + 1 } else { 0 }],
+  }
+}
+
 // The rules.
 
 pub spec fn is_mask_of(pattern: Pattern, mask: Mask) -> Bool {
-  is_in_box(pattern, mask) and has_tight_box(pattern, mask)
+  is_in_box(pattern, mask)
+    and has_tight_box(pattern, mask)
+    and (every i in 0..pattern.corners.size { takes_margin(pattern, mask, pattern.edge(i)) })
 }
 
 pub spec fn is_in_box(pattern: Pattern, mask: Mask) -> Bool {
@@ -30,16 +45,58 @@ spec fn has_tight_box(pattern: Pattern, mask: Mask) -> Bool {
     and (any corner in corners { corner.y + margin > mask.origin.y + (mask.width - 1) * cell })
 }
 
+spec fn takes_margin(pattern: Pattern, mask: Mask, edge: Edge) -> Bool {
+  every y in 0..mask.width {
+    every x in 0..mask.length {
+      mask.takes(x, y) or is_clear(square_at(pattern, mask, x, y), edge, pattern.margin_mm)
+    }
+  }
+}
+
+// A cell, in the drawing's millimetres.
+spec data Square { left: Int, bottom: Int, size: Int }
+
+spec fn square_at(pattern: Pattern, mask: Mask, x: Int, y: Int) -> Square {
+  size = pattern.cell_mm
+  Square { left: mask.origin.x + x * size, bottom: mask.origin.y + y * size, size }
+}
+
+// In some direction, all of the square is at least a margin beyond both ends of the edge.
+spec fn is_clear(square: Square, edge: Edge, margin: Int) -> Bool {
+  any way: Point {
+    is_beyond(square, edge.from, way, margin) and is_beyond(square, edge.to, way, margin)
+  }
+}
+
+// `way` has any length but 0, which multiplies the gap. Comparing squares avoids a root.
+spec fn is_beyond(square: Square, point: Point, way: Point, margin: Int) -> Bool {
+  gap = gap_to(square, point, way)
+  (way.x != 0 or way.y != 0)
+    and gap >= 0
+    and gap * gap >= margin * margin * (way.x * way.x + way.y * way.y)
+}
+
+spec fn gap_to(square: Square, point: Point, way: Point) -> Int {
+  nearest_x = if way.x < 0 { square.left + square.size } else { square.left }
+  nearest_y = if way.y < 0 { square.bottom + square.size } else { square.bottom }
+  way.x * (nearest_x - point.x) + way.y * (nearest_y - point.y)
+}
+
 // The check.
 
-pub table Flaw | description: Str {
-  wrong_box    | "doesn't have the box of its outline and margin"
+pub table Flaw  | description: Str {
+  wrong_box     | "doesn't have the box of its outline and margin"
+  gap_in_margin | "leaves out part of its outline or margin"
 }
 
 pub fn Pattern.find_flaw(self, mask: Mask) -> Flaw? {
   claim if result is none { is_mask_of(self, mask) }
 
   if not has_right_box(self, mask) { return :wrong_box }
+  for i in 0..@corners.size {
+    if not has_margin(self, mask, @edge(i)) { return :gap_in_margin }
+  }
+
   none
 }
 
@@ -56,4 +113,80 @@ fn just_spans(pattern: Pattern, coordinates: [Int], start: Int, cells: Side) -> 
   needed = high - low + 2 * pattern.margin_mm
   start == low - pattern.margin_mm
     and (cells - 1) * pattern.cell_mm < needed <= cells * pattern.cell_mm
+}
+
+// Only the cells around the edge's own box can be too near to it.
+fn has_margin(pattern: Pattern, mask: Mask, edge: Edge) -> Bool {
+  claim if result { takes_margin(pattern, mask, edge) }
+
+  (first_x, end_x) = cells_around(pattern, edge.from.x - mask.origin.x, edge.to.x - mask.origin.x)
+  (first_y, end_y) = cells_around(pattern, edge.from.y - mask.origin.y, edge.to.y - mask.origin.y)
+  for y in first_y..end_y {
+    for x in first_x..end_x {
+      if not (mask.takes(x, y) or is_shown_clear(pattern, mask, edge, x, y)) { return false }
+    }
+  }
+
+  prove every y in 0..mask.width {
+    every x in 0..mask.length {
+      if not (first_x <= x < end_x and first_y <= y < end_y) {
+        is_clear(square_at(pattern, mask, x, y), edge, pattern.margin_mm)
+      }
+    }
+  } by {
+    a_square_off_to_one_side_is_clear(square_at(pattern, mask, x, y), edge, pattern.margin_mm)
+  }
+
+  true
+}
+
+// The first cell that's nearer than the margin to the stretch from a to b, and the one after the
+// last.
+fn cells_around(pattern: Pattern, a: Int, b: Int) -> (Int, Int) {
+  claim result.0 * pattern.cell_mm <= min(a, b) - pattern.margin_mm
+  claim result.1 * pattern.cell_mm >= max(a, b) + pattern.margin_mm
+
+  (margin, cell) = (pattern.margin_mm, pattern.cell_mm)
+  ((min(a, b) - margin).floor_div(cell), (max(a, b) + margin).ceil_div(cell))
+}
+
+// The shortest way from an edge to a cell is at right angles to the edge, or starts at one of its
+// ends.
+fn is_shown_clear(pattern: Pattern, mask: Mask, edge: Edge, x: Int, y: Int) -> Bool {
+  claim if result {
+    is_clear(square_at(pattern, mask, x, y), edge, pattern.margin_mm)
+  }
+
+  (a, b, size) = (edge.from, edge.to, pattern.cell_mm)
+  low = Point { x: mask.origin.x + x * size, y: mask.origin.y + y * size }
+  clears(pattern, low, edge, Point { x: a.y - b.y, y: b.x - a.x })
+    or clears(pattern, low, edge, Point { x: b.y - a.y, y: a.x - b.x })
+    or clears(pattern, low, edge, way_to_cell(a, low, size))
+    or clears(pattern, low, edge, way_to_cell(b, low, size))
+}
+
+// Here and below, `low` is a cell's lowest corner.
+fn way_to_cell(from: Point, low: Point, size: CellSize) -> Point {
+  Point {
+    x: from.x.clamp(low.x, low.x + size) - from.x,
+    y: from.y.clamp(low.y, low.y + size) - from.y,
+  }
+}
+
+fn clears(pattern: Pattern, low: Point, edge: Edge, way: Point) -> Bool {
+  spec square = Square { left: low.x, bottom: low.y, size: pattern.cell_mm }
+  claim if result { is_clear(square, edge, pattern.margin_mm) }
+
+  margin = pattern.margin_mm
+  x = if way.x < 0 { low.x + pattern.cell_mm } else { low.x }
+  y = if way.y < 0 { low.y + pattern.cell_mm } else { low.y }
+  gap = min(
+    way.x * (x - edge.from.x) + way.y * (y - edge.from.y),
+    way.x * (x - edge.to.x) + way.y * (y - edge.to.y),
+  )
+
+  if gap < 0 or (way.x == 0 and way.y == 0) { return false }
+  if gap * gap < margin * margin * (way.x * way.x + way.y * way.y) { return false }
+  prove is_beyond(square, edge.from, way, margin) and is_beyond(square, edge.to, way, margin)
+  true
 }

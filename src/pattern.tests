@@ -30,3 +30,27 @@ test "a box that's a cell too small or too large is refused" {
   expect wedge.find_flaw(solid(origin, each(4, 6), 3)) == :wrong_box
   expect wedge.find_flaw(solid(origin, 5, each(2, 4))) == :wrong_box
 }
+
+fn without_cell(take mask: Mask, x: Int, y: Int) -> Mask {
+  mask.cells[y * mask.length + x] = 0
+  mask
+}
+
+test "a cell that an edge passes through can't be free, even with no margin" {
+  wedge = pattern_of([(0, 0), (31, 0), (0, 30)], 10, 0)
+  mask = real_mask(wedge)
+  expect wedge.find_flaw(mask) is none
+
+  (x, y) = each((3, 0), (2, 1), (1, 2), (0, 2))
+  expect wedge.find_flaw(without_cell(mask, x, y)) == :gap_in_margin
+}
+
+test "a cell of the margin can't be free, beside an edge or round a corner" {
+  dot = pattern_of([(-7, 3), (-6, 3), (-6, 4), (-7, 4)], 1, 5)
+  mask = real_mask(dot)
+  expect not mask.takes(1, 0)  // This one is exactly 5 mm from the corner.
+  expect dot.find_flaw(mask) is none
+
+  (x, y) = each((5, 0), (0, 5), (5, 10), (10, 5), (2, 0), (1, 1), (9, 9), (10, 2), (2, 10))
+  expect dot.find_flaw(without_cell(mask, x, y)) == :gap_in_margin
+}
