@@ -86,6 +86,8 @@ test "a wrong mask from the old module exits with 4, and no layout is printed" w
   (wrong, flaw) = each(
     (Mask { ..right, origin: Point { x: 0, y: 50 } }, wrong_box),
     (Mask { ..right, length: 2, width: 3 }, wrong_box),  // The order isn't to blame for this width.
+    (Mask { ..right, cells: [0, 0, 0, 0, 0, 0] }, "leaves out part of its inside"),
+    (Mask { ..right, cells: [1, 0, 0, 1, 1, 1] }, "leaves out part of its inside"),
   )
 
   Legacy.make_mask.answer_next(wrong)

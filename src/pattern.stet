@@ -26,6 +26,7 @@ pub spec fn is_mask_of(pattern: Pattern, mask: Mask) -> Bool {
   is_in_box(pattern, mask)
     and has_tight_box(pattern, mask)
     and (every i in 0..pattern.corners.size { takes_margin(pattern, mask, pattern.edge(i)) })
+    and (every y in 0..mask.width { takes_inside(pattern, mask, y) })
 }
 
 pub spec fn is_in_box(pattern: Pattern, mask: Mask) -> Bool {
@@ -82,11 +83,47 @@ spec fn gap_to(square: Square, point: Point, way: Point) -> Int {
   way.x * (nearest_x - point.x) + way.y * (nearest_y - point.y)
 }
 
+spec fn takes_inside(pattern: Pattern, mask: Mask, y: Int) -> Bool {
+  every x in 0..mask.length {
+    mask.takes(x, y) or not encloses(pattern, centre_of(square_at(pattern, mask, x, y)))
+  }
+}
+
+// The point at (x / scale, y / scale) millimetres, so it can be at any fraction of one.
+pub spec data FinePoint { x: Int, y: Int, scale: Int }
+
+spec fn centre_of(square: Square) -> FinePoint {
+  FinePoint { x: 2 * square.left + square.size, y: 2 * square.bottom + square.size, scale: 2 }
+}
+
+// A point is inside if the outline passes to its left an odd number of times.
+spec fn encloses(pattern: Pattern, point: FinePoint) -> Bool {
+  passes(pattern, point, pattern.corners.size) % 2 == 1
+}
+
+// How many of the outline's first edges pass to the left of the point.
+spec fn passes(pattern: Pattern, point: FinePoint, edges: Size) -> Int {
+  require edges <= pattern.corners.size
+  claim result >= 0
+
+  if edges == 0 { return 0 }
+  passes(pattern, point, edges - 1)
+    + if passes_left(pattern.edge(edges - 1), point) { 1 } else { 0 }
+}
+
+spec fn passes_left(edge: Edge, point: FinePoint) -> Bool {
+  (low, high) = if edge.from.y < edge.to.y { (edge.from, edge.to) } else { (edge.to, edge.from) }
+  low.y * point.scale <= point.y < high.y * point.scale
+    and (point.y - low.y * point.scale) * (high.x - low.x)
+      < (point.x - low.x * point.scale) * (high.y - low.y)
+}
+
 // The check.
 
 pub table Flaw  | description: Str {
   wrong_box     | "doesn't have the box of its outline and margin"
   gap_in_margin | "leaves out part of its outline or margin"
+  gap_inside    | "leaves out part of its inside"
 }
 
 pub fn Pattern.find_flaw(self, mask: Mask) -> Flaw? {
@@ -95,6 +132,10 @@ pub fn Pattern.find_flaw(self, mask: Mask) -> Flaw? {
   if not has_right_box(self, mask) { return :wrong_box }
   for i in 0..@corners.size {
     if not has_margin(self, mask, @edge(i)) { return :gap_in_margin }
+  }
+
+  for y in 0..mask.width {
+    if not has_inside(self, mask, y) { return :gap_inside }
   }
 
   none
@@ -189,4 +230,74 @@ fn clears(pattern: Pattern, low: Point, edge: Edge, way: Point) -> Bool {
   if gap * gap < margin * margin * (way.x * way.x + way.y * way.y) { return false }
   prove is_beyond(square, edge.from, way, margin) and is_beyond(square, edge.to, way, margin)
   true
+}
+
+fn has_inside(pattern: Pattern, mask: Mask, y: Int) -> Bool {
+  claim result == takes_inside(pattern, mask, y)
+
+  columns = crossings(pattern, mask, y)
+  for x in 0..mask.length {
+    if not mask.takes(x, y) and count_up_to(columns, x) % 2 == 1 { return false }
+  }
+
+  true
+}
+
+fn count_up_to(columns: [Int], x: Int) -> Size {
+  proved require columns.is_sorted()
+  claim result == columns.count(column => column <= x)
+
+  columns.partition_point(column => column <= x)
+}
+
+// For each edge that crosses the row's centre line, the first column whose centre is past it.
+fn crossings(pattern: Pattern, mask: Mask, y: Int) -> List<Int> {
+  claim result.is_sorted()
+  claim every x in 0..mask.length {
+    centre = centre_of(square_at(pattern, mask, x, y))
+    result.count(column => column <= x) == passes(pattern, centre, pattern.corners.size)
+  }
+
+  var columns = List<Int>()
+  for i in 0..pattern.corners.size {
+    invariant every x in 0..mask.length {
+      columns.count(column => column <= x)
+        == passes(pattern, centre_of(square_at(pattern, mask, x, y)), i)
+    }
+
+    if column_past(pattern, mask, pattern.edge(i), y) is some(column) { columns.push(column) }
+  }
+
+  columns.sort()
+  columns
+}
+
+// To keep them whole, lengths are doubled here, and `distance` and `step` are times the rise too.
+fn column_past(pattern: Pattern, mask: Mask, edge: Edge, y: Int) -> Int? {
+  claim every x in 0..mask.length {
+    passes_left(edge, centre_of(square_at(pattern, mask, x, y)))
+      == (result is some(column) and column <= x)
+  }
+
+  (low, high) = if edge.from.y < edge.to.y { (edge.from, edge.to) } else { (edge.to, edge.from) }
+  (cell, rise) = (pattern.cell_mm, high.y - low.y)
+  above_low = 2 * (mask.origin.y + y * cell - low.y) + cell
+  if not (0 <= above_low < 2 * rise) { return none }
+
+  first_centre = 2 * (mask.origin.x - low.x) + cell
+  (distance, step) = (above_low * (high.x - low.x) - first_centre * rise, 2 * cell * rise)
+  column = distance.floor_div(step) + 1
+  prove every x in 0..mask.length {
+    passes_left(edge, centre_of(square_at(pattern, mask, x, y))) == (column <= x)
+  } by {
+    centre = centre_of(square_at(pattern, mask, x, y))
+    prove centre.y - low.y * 2 == above_low
+    prove (centre.x - low.x * 2) * rise == first_centre * rise + x * step
+    prove passes_left(edge, centre)
+      == (above_low * (high.x - low.x) < (centre.x - low.x * 2) * rise)
+    prove passes_left(edge, centre) == (distance < x * step)
+    if column <= x { mul_monotonic(column, x, step) } else { mul_monotonic(x, column - 1, step) }
+  }
+
+  column
 }

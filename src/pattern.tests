@@ -54,3 +54,13 @@ test "a cell of the margin can't be free, beside an edge or round a corner" {
   (x, y) = each((5, 0), (0, 5), (5, 10), (10, 5), (2, 0), (1, 1), (9, 9), (10, 2), (2, 10))
   expect dot.find_flaw(without_cell(mask, x, y)) == :gap_in_margin
 }
+
+test "a cell inside the outline can't be free, though one in a hollow can" {
+  points = [(0, 0), (50, 0), (50, 30), (40, 30), (40, 10), (10, 10), (10, 30), (0, 30)]
+  cup = pattern_of(points, 10, 0)
+  mask = real_mask(cup)
+  expect not mask.takes(2, 1) and cup.find_flaw(mask) is none
+
+  (x, y) = each((0, 0), (2, 0), (0, 2), (4, 1))
+  expect cup.find_flaw(without_cell(mask, x, y)) == :gap_inside
+}
