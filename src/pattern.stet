@@ -55,9 +55,9 @@ spec fn takes_margin(pattern: Pattern, mask: Mask, edge: Edge) -> Bool {
 }
 
 // A cell, in the drawing's millimetres.
-spec data Square { left: Int, bottom: Int, size: Int }
+pub spec data Square { left: Int, bottom: Int, size: Int }
 
-spec fn square_at(pattern: Pattern, mask: Mask, x: Int, y: Int) -> Square {
+pub spec fn square_at(pattern: Pattern, mask: Mask, x: Int, y: Int) -> Square {
   size = pattern.cell_mm
   Square { left: mask.origin.x + x * size, bottom: mask.origin.y + y * size, size }
 }
@@ -116,6 +116,43 @@ spec fn passes_left(edge: Edge, point: FinePoint) -> Bool {
   low.y * point.scale <= point.y < high.y * point.scale
     and (point.y - low.y * point.scale) * (high.x - low.x)
       < (point.x - low.x * point.scale) * (high.y - low.y)
+}
+
+// The harm that those rules are there to prevent, for any point at all, and for cells outside the
+// box too.
+pub proof fn a_mask_holds_all_of_its_piece_and_margin(
+  pattern: Pattern,
+  mask: Mask,
+  point: FinePoint,
+  x: Int,
+  y: Int,
+) {
+  require is_mask_of(pattern, mask), needs(pattern, point)
+  require is_within(square_at(pattern, mask, x, y), point)
+  claim mask.takes(x, y)
+
+  if not mask.takes(x, y) { a_free_cell_is_not_needed(pattern, mask, point, x, y) }
+}
+
+// The point is inside the outline, or no further than the margin from some point along an edge.
+pub spec fn needs(pattern: Pattern, point: FinePoint) -> Bool {
+  encloses(pattern, point) or any i in 0..pattern.corners.size {
+    any step in 0..=point.scale { is_near(pattern.edge(i), step, point, pattern.margin_mm) }
+  }
+}
+
+// This measures from the point that's step / scale of the way along the edge.
+spec fn is_near(edge: Edge, step: Int, point: FinePoint, margin: Int) -> Bool {
+  dx = point.x - (point.scale - step) * edge.from.x - step * edge.to.x
+  dy = point.y - (point.scale - step) * edge.from.y - step * edge.to.y
+  dx * dx + dy * dy <= margin * margin * point.scale * point.scale
+}
+
+// The rim is left out, since that's where two pieces may touch.
+pub spec fn is_within(square: Square, point: FinePoint) -> Bool {
+  point.scale > 0
+    and square.left * point.scale < point.x < (square.left + square.size) * point.scale
+    and square.bottom * point.scale < point.y < (square.bottom + square.size) * point.scale
 }
 
 // The check.
