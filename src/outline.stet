@@ -1,12 +1,15 @@
 // From cells back to millimetres: the lines on the cloth that are cut.
 import ./geometry { Point }
 import ./job { Job }
-import ./layout { Layout, Placement, is_sound }
-import ./pattern
+import ./layout { Layout, Placement, a_cell_is_cut_once_and_from_real_cloth, is_sound }
+import ./pattern { FinePoint, Square, is_within, needs }
 import ./pose { bend }
 
 // Where a point of the piece's drawing lies on the cloth. (0, 0) is a corner of the roll's start.
 pub fn locate(job: Job, placement: Placement, drawn: Point) -> Point {
+  require placement.piece < job.masks.size
+  claim finely(result) == locate_finely(job, placement, finely(drawn))
+
   (mask, cell) = (job.masks[placement.piece], job.order.cell_mm)
   posed = placement.pose.apply(
     Point { x: drawn.x - mask.origin.x, y: drawn.y - mask.origin.y },
@@ -14,6 +17,29 @@ pub fn locate(job: Job, placement: Placement, drawn: Point) -> Point {
   )
 
   Point { x: placement.x * cell + posed.x, y: placement.y * cell + posed.y }
+}
+
+spec fn finely(point: Point) -> FinePoint { FinePoint { x: point.x, y: point.y, scale: 1 } }
+
+// The same, for the points between whole millimetres too.
+spec fn locate_finely(job: Job, placement: Placement, drawn: FinePoint) -> FinePoint {
+  require placement.piece < job.masks.size
+
+  (mask, scale) = (job.masks[placement.piece], drawn.scale)
+  cell = job.order.cell_mm * scale
+  (left, up) = (drawn.x - mask.origin.x * scale, drawn.y - mask.origin.y * scale)
+  bottom = if placement.pose.is_mirrored { mask.width * cell - up } else { up }
+  (right, top) = (mask.length * cell - left, mask.width * cell - bottom)
+
+  // Those are the point's distances from the sides of its box. A turn brings two to the axes.
+  (x, y) = match placement.pose.turn {
+    :zero => (left, bottom)
+    :quarter => (top, left)
+    :half => (right, top)
+    :three_quarters => (bottom, right)
+  }
+
+  FinePoint { x: placement.x * cell + x, y: placement.y * cell + y, scale }
 }
 
 // The corners to cut along, in the order in which they were drawn.
@@ -36,6 +62,84 @@ pub proof fn every_corner_is_a_margin_inside_the_cloth(job: Job, layout: Layout,
   prove pattern.is_in_box(job.order.pattern(placement.piece), mask)
   mul_monotonic(placement.x + mask.along(placement.pose), layout.length, cell)
   mul_monotonic(placement.y + mask.across(placement.pose), job.width(), cell)
+}
+
+// `drawn` is any point of one piece or its margin, and `rival` is one of another's. The grid's
+// lines are left out, since pieces may touch there, and no overlap is as thin as a line.
+pub proof fn no_cloth_goes_to_two_pieces_or_their_margins(
+  job: Job,
+  layout: Layout,
+  i: Size,
+  drawn: FinePoint,
+  j: Size,
+  rival: FinePoint,
+) {
+  require is_sound(job, layout), i < layout.placements.size, j < layout.placements.size
+
+  spec one = layout.placements[i]
+  spec other = layout.placements[j]
+  spec cut = locate_finely(job, one, drawn)
+  spec cell = job.order.cell_mm * drawn.scale
+
+  require drawn.scale > 0, cut.x.floor_mod(cell) != 0, cut.y.floor_mod(cell) != 0
+  require needs(job.order.pattern(one.piece), drawn)
+
+  claim if needs(job.order.pattern(other.piece), rival)
+      and locate_finely(job, other, rival) == cut {
+    i == j
+  }
+
+  claim 0 < cut.x < layout.length * cell
+  claim 0 < cut.y < job.order.cloth.width_mm * drawn.scale
+
+  (x, y) = (cut.x.floor_div(cell), cut.y.floor_div(cell))
+  a_needed_point_is_covered(job, one, drawn, x, y)
+  if needs(job.order.pattern(other.piece), rival) and locate_finely(job, other, rival) == cut {
+    a_needed_point_is_covered(job, other, rival, x, y)
+  }
+
+  a_cell_is_cut_once_and_from_real_cloth(job, layout, i, j, x, y)
+  mul_monotonic(x + 1, layout.length, cell)
+  mul_monotonic((y + 1) * job.order.cell_mm, job.order.cloth.width_mm, drawn.scale)
+}
+
+proof fn a_needed_point_is_covered(
+  job: Job,
+  placement: Placement,
+  drawn: FinePoint,
+  x: Int,
+  y: Int,
+) {
+  require placement.piece < job.masks.size, needs(job.order.pattern(placement.piece), drawn)
+
+  spec size = job.order.cell_mm
+
+  require is_within(
+    Square { left: x * size, bottom: y * size, size },
+    locate_finely(job, placement, drawn),
+  )
+
+  claim 0 <= x - placement.x < job.masks[placement.piece].along(placement.pose)
+  claim 0 <= y - placement.y < job.masks[placement.piece].across(placement.pose)
+  claim placement.covers(job, x, y)
+
+  // This can't call Pose.undo, since the cell isn't yet known to be in range of an Int.
+  (mask, along, across) = (job.masks[placement.piece], x - placement.x, y - placement.y)
+  (column, turned_row) = match placement.pose.turn {
+    :zero => (along, across)
+    :quarter => (across, mask.width - 1 - along)
+    :half => (mask.length - 1 - along, mask.width - 1 - across)
+    :three_quarters => (mask.length - 1 - across, along)
+  }
+
+  row = if placement.pose.is_mirrored { mask.width - 1 - turned_row } else { turned_row }
+  pattern.a_mask_holds_all_of_its_piece_and_margin(
+    job.order.pattern(placement.piece),
+    mask,
+    drawn,
+    column,
+    row,
+  )
 }
 
 // Whether the point is in, or on the rim of, that cell of a grid that starts at `origin`.

@@ -129,9 +129,14 @@ pub proof fn a_mask_holds_all_of_its_piece_and_margin(
 ) {
   require is_mask_of(pattern, mask), needs(pattern, point)
   require is_within(square_at(pattern, mask, x, y), point)
-  claim mask.takes(x, y)
+  claim is_taken(mask, x, y)
 
-  if not mask.takes(x, y) { a_free_cell_is_not_needed(pattern, mask, point, x, y) }
+  if not is_taken(mask, x, y) { a_free_cell_is_not_needed(pattern, mask, point, x, y) }
+}
+
+// This is Mask.takes, for numbers of any size.
+pub spec fn is_taken(mask: Mask, x: Int, y: Int) -> Bool {
+  0 <= x < mask.length and 0 <= y < mask.width and mask.cells[y * mask.length + x] != 0
 }
 
 // The point is inside the outline, or no further than the margin from some point along an edge.

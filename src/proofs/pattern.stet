@@ -22,7 +22,7 @@ proof fn a_square_off_to_one_side_is_clear(square: Square, edge: Edge, margin: M
 }
 
 proof fn a_free_cell_is_not_needed(pattern: Pattern, mask: Mask, point: FinePoint, x: Int, y: Int) {
-  require is_mask_of(pattern, mask), not mask.takes(x, y)
+  require is_mask_of(pattern, mask), not is_taken(mask, x, y)
   require is_within(square_at(pattern, mask, x, y), point)
   claim not needs(pattern, point)
 
