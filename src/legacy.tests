@@ -1,4 +1,11 @@
 // These tests call the real C module.
+import random
+import ./geometry { Point }
+import ./order
+import ./pattern { Pattern }
+import ./samples { random_pattern, real_mask }
+
+const outfits: [u8] = embed "../examples/outfits.json"
 
 fn corners(points: [(Coordinate, Coordinate)]) -> List<Corner> {
   points.map(((x, y)) => Corner { x, y })
@@ -105,6 +112,85 @@ test "a mask takes the cells within the margin of any outline, and no others" (
       if distance > F64(margin_mm) + 0.36 { expect not mask.takes(x, y) }
     }
   }
+}
+
+// Sampling is too slow for large cells. This is how far a point is from a cell that's centred on
+// (0, 0), and is negative inside it.
+fn distance_from_cell(x: F64, y: F64, half_cell: F64) -> F64 {
+  (dx, dy) = (x.abs() - half_cell, y.abs() - half_cell)
+  if dx > 0.0 and dy > 0.0 { (dx * dx + dy * dy).sqrt() } else { max(dx, dy) }
+}
+
+// Along an edge, that distance falls and then rises, so a search by thirds finds the least.
+fn edge_to_cell(a: Corner, b: Corner, x: F64, y: F64, half_cell: F64) -> F64 {
+  (from_x, from_y, dx, dy) = (F64(a.x) - x, F64(a.y) - y, F64(b.x - a.x), F64(b.y - a.y))
+  var low = 0.0, high = 1.0
+  for _ in 0..70 {
+    (early, late) = (low + (high - low) / 3.0, high - (high - low) / 3.0)
+    at_early = distance_from_cell(from_x + early * dx, from_y + early * dy, half_cell)
+    at_late = distance_from_cell(from_x + late * dx, from_y + late * dy, half_cell)
+    if at_early < at_late { high = late } else { low = early }
+  }
+
+  distance_from_cell(from_x + low * dx, from_y + low * dy, half_cell)
+}
+
+// Whether the cell with this centre should be taken, or none if it's too close for floats to tell.
+fn model_takes(outline: [Corner], margin: F64, x: F64, y: F64, half_cell: F64) -> Bool? {
+  from_centre = distance_to(outline, x, y)
+  if from_centre <= margin { return true }
+  if from_centre > margin + 1.5 * half_cell { return false }
+
+  var nearest = F64.infinity()
+  for i, a in outline {
+    nearest = min(nearest, edge_to_cell(a, outline[(i + 1) % outline.size], x, y, half_cell))
+  }
+
+  if (nearest - margin).abs() < 0.000001 { none } else { nearest < margin }
+}
+
+fn expect_modelled_mask(pattern: Pattern) {
+  mask = real_mask(pattern)
+  expect pattern.find_flaw(mask) is none
+
+  outline = corners(pattern.corners.map(p => (Coordinate(p.x), Coordinate(p.y))))
+  half_cell = F64(pattern.cell_mm) / 2.0
+  for x in -1..=mask.length {
+    for y in -1..=mask.width {
+      centre_x = F64(mask.origin.x + x * pattern.cell_mm) + half_cell
+      centre_y = F64(mask.origin.y + y * pattern.cell_mm) + half_cell
+      expected = model_takes(outline, F64(pattern.margin_mm), centre_x, centre_y, half_cell)
+      if expected is some(is_taken) { expect (x, y, mask.takes(x, y)) == (x, y, is_taken) }
+    }
+  }
+}
+
+test "a mask matches its model anywhere in the drawing, with any cell and margin" (seed: u64) {
+  var rng = random.new(seed)
+  expect_modelled_mask(random_pattern(edit rng))
+}
+
+test "a mask matches its model at the limits of the old module's arithmetic" {
+  dart: List<(Int, Int)> = [(-10_000, -10_000), (10_000, -9_999), (-3_001, -4_567), (9_999, 10_000)]
+  sliver: List<(Int, Int)> = [(-10_000, 9_997), (10_000, 10_000), (9_000, 9_998)]
+  speck: List<(Int, Int)> = [(10_000, -10_000), (10_000, -9_999), (9_999, -10_000)]
+  (points, cell_mm, margin_mm) = each(
+    (dart, 1000, 1000),
+    (dart, 999, 0),
+    (dart, 97, 1000),
+    (sliver, 1, 1),
+    (speck, 7, 1000),
+    (speck, 1000, 0),
+  )
+
+  is_sideways = each(false, true)
+  outline = points.map(((x, y)) => if is_sideways { Point { x: y, y: x } } else { Point { x, y } })
+  expect_modelled_mask(Pattern { corners: outline, margin_mm, cell_mm })
+}
+
+test "the masks of real garments match their model" {
+  garments = order.read(outfits)
+  for index in 0..garments.pieces.size { expect_modelled_mask(garments.pattern(index)) }
 }
 
 fn fixed(length: Side, width: Side) -> Bounds {

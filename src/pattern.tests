@@ -1,12 +1,8 @@
-import ./legacy { Coordinate, Corner, Legacy }
+import random
+import ./samples { random_pattern, real_mask }
 
 fn pattern_of(points: [(Int, Int)], cell_mm: CellSize, margin_mm: Margin) -> Pattern {
   Pattern { corners: points.map(((x, y)) => Point { x, y }), margin_mm, cell_mm }
-}
-
-fn real_mask(pattern: Pattern) -> Mask {
-  outline = pattern.corners.map(p => Corner { x: Coordinate(p.x), y: Coordinate(p.y) })
-  Legacy.make_mask(outline, pattern.cell_mm, pattern.margin_mm)
 }
 
 fn solid(origin: Point, length: Side, width: Side) -> Mask {
@@ -63,4 +59,20 @@ test "a cell inside the outline can't be free, though one in a hollow can" {
 
   (x, y) = each((0, 0), (2, 0), (0, 2), (4, 1))
   expect cup.find_flaw(without_cell(mask, x, y)) == :gap_inside
+}
+
+// It's proved that the check refuses a mask that lacks a cell. This shows that it asks for no more
+// cells than the old module takes, and no fewer.
+test "a real mask of any size passes, and has no cell to spare" (seed: u64) {
+  var rng = random.new(seed)
+  pattern = random_pattern(edit rng)
+  mask = real_mask(pattern)
+  expect pattern.find_flaw(mask) is none
+
+  y = rng.below(mask.width)
+  for x in 0..mask.length {
+    if mask.takes(x, y) {
+      expect pattern.find_flaw(without_cell(mask, x, y)) is not none
+    }
+  }
 }

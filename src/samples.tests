@@ -1,7 +1,11 @@
 // Small orders that several modules' tests share.
+import random
+import ./geometry { Point }
 import ./job { Job }
-import ./legacy { Coordinate }
+import ./legacy { Coordinate, Corner, Legacy }
+import ./mask { Mask }
 import ./order { Cloth, ClothWidth, Order, Piece, Quantity }
+import ./pattern { Pattern }
 import ./pose { Direction, Grain, Hand }
 
 // A left-only piece on the lengthwise grain, with an outline in cells of 10 mm.
@@ -66,4 +70,32 @@ pub fn Sample.order(self) -> Order {
     cell_mm: 4,
     pieces,
   }
+}
+
+// Coordinates, cells and margins each cover their whole range, but in proportion to one another, so
+// that the mask stays within 60 cells each way. The outline may cross itself.
+pub fn random_pattern(edit rng: random.Rng) -> Pattern {
+  cell_mm = 1 + rng.below([5, 50, 1000][rng.below(3)])
+
+  // Round numbers put edges exactly on the grid's lines, and exactly a margin from them.
+  unit = [1, cell_mm.ceil_div(2), cell_mm][rng.below(3)]
+  margin_mm = unit * rng.below(min([0, 2, 10][rng.below(3)] * cell_mm, 1000) / unit + 1)
+  side = min(40 * cell_mm, 20_000)
+  (left, bottom) = (rng.below(20_001 - side) - 10_000, rng.below(20_001 - side) - 10_000)
+  loop {
+    var corners = List<Point>()
+    for _ in 0..3 + rng.below(8) {
+      (x, y) = (rng.below(side / unit + 1), rng.below(side / unit + 1))
+      corners.push(Point { x: left + unit * x, y: bottom + unit * y })
+    }
+
+    if corners[0].x != corners[1].x and corners[0].y != corners[2].y {
+      return Pattern { corners, margin_mm, cell_mm }
+    }
+  }
+}
+
+pub fn real_mask(pattern: Pattern) -> Mask {
+  outline = pattern.corners.map(p => Corner { x: Coordinate(p.x), y: Coordinate(p.y) })
+  Legacy.make_mask(outline, pattern.cell_mm, pattern.margin_mm)
 }
