@@ -1,4 +1,5 @@
 import ./order { Piece }
+import ./pose { Pose, Turn }
 import ./samples { Sample, hook, order_of }
 import ./search { Effort }
 
@@ -6,6 +7,38 @@ test "a piece is drawn as it's seen on the table, and not mirrored" {
   picture = text(Plan(order_of(30, :one_way, [hook(1)])))
   expect picture.count(`<polygon points="0,30 30,30 30,20 10,20 10,10 0,10"`) == 2
   expect picture.contains("Nested: 30 mm") and picture.contains("Bounding boxes: 30 mm")
+}
+
+test "each pose has its own outline, and an arrow that points as its grain does" {
+  job = Job(order_of(50, :two_way, [Piece { ..hook(1), hand: :either, grain: :free }]))
+  [right, up, left, down] = [(1, 0), (0, -1), (-1, 0), (0, 1)]
+  (is_mirrored, turn, corners, heading) = each(
+    (false, Turn.zero, "20,40 50,40 50,30 30,30 30,20 20,20", right),
+    (false, Turn.quarter, "40,40 40,10 30,10 30,30 20,30 20,40", up),
+    (false, Turn.half, "50,20 20,20 20,30 40,30 40,40 50,40", left),
+    (false, Turn.three_quarters, "20,10 20,40 30,40 30,20 40,20 40,10", down),
+    (true, Turn.zero, "20,20 50,20 50,30 30,30 30,40 20,40", right),
+    (true, Turn.quarter, "20,40 20,10 30,10 30,30 40,30 40,40", up),
+    (true, Turn.half, "50,40 20,40 20,30 40,30 40,20 50,20", left),
+    (true, Turn.three_quarters, "40,10 40,40 30,40 30,20 20,20 20,10", down),
+  )
+
+  placement = Placement { piece: 0, pose: Pose { is_mirrored, turn }, x: 2, y: 1 }
+  drawn = piece(job, placement, 7, 15).text()
+  expect listed(points_of("polygon", drawn)) == corners
+  expect drawn.contains(">7</text>")
+
+  arrow = points_of("polyline", drawn)
+  (tail, tip) = (arrow[0], arrow[3])
+  expect ((tip.x - tail.x).sign(), (tip.y - tail.y).sign()) == heading
+}
+
+fn points_of(tag: Str, svg: Str) -> List<Point> {
+  rest = svg.cut_text("<{tag} points=\"").1 else panic("the picture has no such element")
+  rest.cut('"').0.words().map(pair => {
+    [x, y] = pair.split(',').filter_map(number => number.to_int()) else panic("it isn't a point")
+    Point { x, y }
+  })
 }
 
 test "a name can't add markup" {

@@ -1,5 +1,5 @@
 #!/usr/bin/env python3
-"""Checks the built program's JSON against the order, by the true outlines and with no grid.
+"""Checks the built program's JSON, report and picture against the order, by the true outlines and with no grid.
 
 It shares nothing with the program, so it also covers the C module's masks and the printing.
 """
@@ -10,8 +10,10 @@ import math
 import os
 import pathlib
 import random
+import re
 import subprocess
 from fractions import Fraction
+from xml.etree import ElementTree
 
 EXAMPLE = pathlib.Path(__file__).parent.parent / "examples" / "outfits.json"
 TURNS = {
@@ -77,30 +79,114 @@ def posed(outline, is_mirrored, degrees):
     return points
 
 
-def check(order, *options):
-    command = [os.environ["PROGRAM"], "-", "--format", "json", *options]
-    layout = json.loads(subprocess.check_output(command, input=json.dumps(order).encode()))
+def run(order, *options):
+    return subprocess.check_output([os.environ["PROGRAM"], "-", *options], input=json.dumps(order), text=True)
+
+
+def is_moved_copy(outline, original):
+    shifts = {(x - u, y - v) for (x, y), (u, v) in zip(outline, original)}
+    return len(outline) == len(original) and len(shifts) == 1
+
+
+def check_cuts(order, cuts, length):
     pieces = {piece["name"]: piece for piece in order["pieces"]}
     cloth, margin = order["cloth"], order["margin_mm"]
 
-    counts = collections.Counter(cut["piece"] for cut in layout["cuts"])
+    counts = collections.Counter(cut["piece"] for cut in cuts)
     assert counts == {name: piece["quantity"] for name, piece in pieces.items()}, order
-    assert layout["nested_length_mm"] <= layout["bounding_box_length_mm"], order
 
-    for cut in layout["cuts"]:
+    for cut in cuts:
         piece = pieces[cut["piece"]]
         assert piece["hand"] == "either" or not cut["is_mirrored"], order
         assert cut["turn_degrees"] in TURNS[piece["grain"], cloth["direction"]], order
-        expected = posed(piece["outline"], cut["is_mirrored"], cut["turn_degrees"])
-        shifts = {(x - u, y - v) for (x, y), (u, v) in zip(cut["outline"], expected)}
-        assert len(cut["outline"]) == len(expected) and len(shifts) == 1, order
+        assert is_moved_copy(cut["outline"], posed(piece["outline"], cut["is_mirrored"], cut["turn_degrees"])), order
         for x, y in cut["outline"]:
-            assert margin <= x <= layout["nested_length_mm"] - margin, order
+            assert margin <= x <= length - margin, order
             assert margin <= y <= cloth["width_mm"] - margin, order
 
-    for one, other in itertools.permutations([cut["outline"] for cut in layout["cuts"]], 2):
+    for one, other in itertools.permutations([cut["outline"] for cut in cuts], 2):
         gap = 2 * margin
         assert boxes_are_apart(one, other, gap) or not intrudes(one, other, gap), order
+
+
+def check_report(order, report, layout):
+    boxed, nested = layout["bounding_box_length_mm"], layout["nested_length_mm"]
+    expected = [
+        ["Bounding boxes", f"{boxed} mm"],
+        ["Nested", f"{nested} mm"],
+        ["Saved", f"{boxed - nested} mm", f"({1000 * (boxed - nested) // boxed / 10}%)"],
+        [""],
+        ["#", "Piece", "Along (mm)", "Across (mm)", "Turn", "Mirrored"],
+    ]
+    for number, cut in enumerate(layout["cuts"], 1):
+        ranges = [f"{min(values)}-{max(values)}" for values in zip(*cut["outline"])]
+        mirrored = "yes" if cut["is_mirrored"] else "no"
+        expected.append([str(number), cut["piece"], *ranges, str(cut["turn_degrees"]), mirrored])
+    assert [re.split("  +", line.strip()) for line in report.splitlines()] == expected, order
+
+
+def runs_counterclockwise(outline):
+    return sum(bend([0, 0], a, b) for a, b in edges(outline)) > 0
+
+
+def cuts_in_picture(order, roll):
+    """Reads a roll as a cutter would: each piece's turn from its arrow, and its hand from its shape."""
+
+    def points(element):
+        pairs = [pair.split(",") for pair in element.get("points").split()]
+        return [[int(x), order["cloth"]["width_mm"] - int(y)] for x, y in pairs]
+
+    drawn = {piece["name"]: piece["outline"] for piece in order["pieces"]}
+    cuts = []
+    for polygon, arrow in zip(roll.findall("{*}polygon"), roll.findall("{*}polyline"), strict=True):
+        name, outline = polygon.findtext("{*}title"), points(polygon)
+        tail, _, _, tip, _, _ = points(arrow)
+        degrees = round(math.degrees(math.atan2(tip[1] - tail[1], tip[0] - tail[0]))) % 360
+        is_mirrored = runs_counterclockwise(outline) != runs_counterclockwise(drawn[name])
+        cuts.append({"piece": name, "turn_degrees": degrees, "is_mirrored": is_mirrored, "outline": outline})
+    return cuts
+
+
+def check_roll(order, roll, title, length):
+    heading, *labels = roll.findall("{*}text")
+    cloth, width = roll.find("{*}rect"), order["cloth"]["width_mm"]
+    assert heading.text == f"{title}: {length} mm", order
+    assert (int(cloth.get("width")), int(cloth.get("height"))) == (length, width), order
+
+    cuts = cuts_in_picture(order, roll)
+    check_cuts(order, cuts, length)
+
+    # A number is the report's, and is centred in one of its piece's cells, which may be in the margin.
+    reach = order["margin_mm"] + 1.5 * order["cell_mm"]
+    for number, (label, cut) in enumerate(zip(labels, cuts, strict=True), 1):
+        assert label.text == str(number), order
+        centre = [int(label.get("x")), width - int(label.get("y")) + int(label.get("font-size")) // 3]
+        is_beside = any(is_nearer(centre, a, b, reach) for a, b in edges(cut["outline"]))
+        assert is_beside or is_strictly_inside(centre, cut["outline"]), order
+    return cuts
+
+
+def check_picture(order, svg, layout):
+    picture, width = ElementTree.fromstring(svg), order["cloth"]["width_mm"]
+    nested, boxed = picture
+    assert check_roll(order, nested, "Nested", layout["nested_length_mm"]) == layout["cuts"], order
+    check_roll(order, boxed, "Bounding boxes", layout["bounding_box_length_mm"])
+
+    # Both rolls are in view and apart, and nothing else moves or flips what's drawn.
+    moves = [element.get("transform") for element in picture.iter() if "transform" in element.attrib]
+    upper, lower = [int(re.fullmatch(r"translate\(0 (\d+)\)", move)[1]) for move in moves]
+    left, top, view_width, view_height = map(int, picture.get("viewBox").split())
+    assert top <= upper and upper + width <= lower and lower + width <= top + view_height, order
+    assert left <= 0 and layout["bounding_box_length_mm"] <= left + view_width, order
+
+
+def check(order, *options):
+    layout = json.loads(run(order, "--format", "json", *options))
+    assert layout["cloth_width_mm"] == order["cloth"]["width_mm"], order
+    assert layout["nested_length_mm"] <= layout["bounding_box_length_mm"], order
+    check_cuts(order, layout["cuts"], layout["nested_length_mm"])
+    check_report(order, run(order, *options), layout)
+    check_picture(order, run(order, "--format", "svg", *options), layout)
     return layout
 
 
@@ -128,11 +214,26 @@ def random_order(rng):
     }
 
 
+def enlarged(order, factor):
+    order["cloth"]["width_mm"] *= factor
+    order["margin_mm"] *= factor
+    order["cell_mm"] = order["cell_mm"] * factor + 1
+    for piece in order["pieces"]:
+        piece["outline"] = [[x * factor, y * factor] for x, y in piece["outline"]]
+    return order
+
+
 outfits = json.loads(EXAMPLE.read_text())
 for direction in ["two_way", "one_way"]:
     outfits["cloth"]["direction"] = direction
     layout = check(outfits)
     assert layout["nested_length_mm"] < 0.8 * layout["bounding_box_length_mm"], layout
 
+poses = set()
 for seed in range(150):
-    check(random_order(random.Random(seed)), "--tries", "40", "--seed", str(seed))
+    layout = check(random_order(random.Random(seed)), "--tries", "40", "--seed", str(seed))
+    poses |= {(cut["is_mirrored"], cut["turn_degrees"]) for cut in layout["cuts"]}
+assert len(poses) == 8, f"the orders only used these poses: {poses}"
+
+for seed in range(150, 180):
+    check(enlarged(random_order(random.Random(seed)), 16), "--tries", "40", "--seed", str(seed))
