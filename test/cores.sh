@@ -1,0 +1,39 @@
+#!/bin/sh
+# The same order, tries and seed have to give the same layout on any number of cores.
+set -eu
+
+example="$(dirname "$0")/../examples/outfits.json"
+
+# Every order of these squares needs the same cloth, so their layout shows how ties are broken.
+square() {
+  printf '{"name": "%s", "quantity": 3, "hand": "either", "grain": "free", "outline": %s}' \
+    "$1" '[[0, 0], [40, 0], [40, 40], [0, 40]]'
+}
+
+cat > squares.json <<END
+{
+  "cloth": {"width_mm": 120, "direction": "two_way"}, "margin_mm": 0,
+  "pieces": [$(square a), $(square b), $(square c), $(square d)]
+}
+END
+
+# The tries are fewer than a batch, whole batches, and batches with some left over.
+for order in "$example" squares.json; do
+  for tries in 3 20 101; do
+    for cores in 1 2 3 8 13; do
+      STET_CORES=$cores "$PROGRAM" "$order" --format json --tries $tries --seed $tries > "on_$cores"
+      cmp on_1 "on_$cores" || { echo "$order, $tries tries: $cores cores gave another layout"; exit 1; }
+    done
+  done
+done
+
+# The usual number of tries mustn't depend on the cores either.
+STET_CORES=1 "$PROGRAM" squares.json > on_1
+STET_CORES=8 "$PROGRAM" squares.json > on_8
+cmp on_1 on_8
+
+# The layout does depend on the search, so those comparisons could have failed.
+for option in '--seed 2' '--tries 3'; do
+  "$PROGRAM" squares.json $option > other
+  if cmp -s on_1 other; then echo "$option made no difference"; exit 1; fi
+done
