@@ -34,6 +34,7 @@ pub spec fn is_sound(job: Job, layout: Layout) -> Bool {
     and has_allowed_poses(job, layout.placements)
     and is_on_cloth(job, layout)
     and ends_at_a_piece(job, layout)
+    and has_no_bare_stretch(job, layout.placements)
     and has_no_overlap(job, layout.placements)
 }
 
@@ -64,11 +65,19 @@ spec fn is_on_cloth(job: Job, layout: Layout) -> Bool {
   }
 }
 
-// The length is exact, so that neither method's can be padded.
+// These two make the length exact, so that neither method's can be padded.
 spec fn ends_at_a_piece(job: Job, layout: Layout) -> Bool {
   require are_known(job, layout.placements)
 
   any placement in layout.placements { placement.end(job) == layout.length }
+}
+
+spec fn has_no_bare_stretch(job: Job, placements: [Placement]) -> Bool {
+  require are_known(job, placements)
+
+  every placement in placements {
+    placement.x == 0 or any earlier in placements { earlier.x < placement.x <= earlier.end(job) }
+  }
 }
 
 spec fn has_no_overlap(job: Job, placements: [Placement]) -> Bool {
@@ -118,6 +127,7 @@ pub table Fault  | description: Str {
   off_cloth      | "has a piece that's off the cloth"
   wrong_length   | "doesn't end where its last piece does"
   out_of_order   | "doesn't list its pieces in order along the roll"
+  bare_stretch   | "leaves a stretch of the roll bare"
   overlap        | "has two pieces that overlap"
 }
 
@@ -130,6 +140,7 @@ pub fn Layout.find_fault(self, job: Job) -> Fault? {
   if any_off_cloth(job, self) { return :off_cloth }
   if any_spare_length(job, self) { return :wrong_length }
   if any_out_of_order(@placements) { return :out_of_order }
+  if any_bare_stretch(job, @placements) { return :bare_stretch }
   if any_overlap(job, @placements) { return :overlap }
   none
 }
@@ -179,6 +190,22 @@ fn any_out_of_order(placements: [Placement]) -> Bool {
 
   for i in 1..placements.size {
     if placements[i - 1].x > placements[i].x { return true }
+  }
+
+  false
+}
+
+fn any_bare_stretch(job: Job, placements: [Placement]) -> Bool {
+  proved require are_known(job, placements), is_in_order(placements)
+  claim result == not has_no_bare_stretch(job, placements)
+
+  var reached = 0
+  for at, placement in placements {
+    invariant reached >= 0 and every i in 0..at { placements[i].end(job) <= reached }
+    invariant reached == 0 or any i in 0..at { placements[i].end(job) == reached }
+
+    if placement.x > reached { return true }
+    reached = max(reached, placement.end(job))
   }
 
   false

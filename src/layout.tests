@@ -50,3 +50,10 @@ test "the length has to be exact, and the list in order" {
   expect Layout { placements, length: 7 }.find_fault(job) == :wrong_length
   expect Layout { placements: placements.reversed(), length: 6 }.find_fault(job) == :out_of_order
 }
+
+test "a bare stretch of the roll is a fault, at its start or between pieces" {
+  job = job_of(20, :two_way, [bar(1, 9), Piece { ..bar(2, 1), name: "dot" }])
+  expect fault_in(job, [at(0, 0, 0), at(1, 1, 1), at(1, 9, 1)]) is none
+  expect fault_in(job, [at(0, 0, 0), at(1, 1, 1), at(1, 10, 1)]) == :bare_stretch
+  expect fault_in(job, [at(0, 1, 0), at(1, 1, 1), at(1, 9, 1)]) == :bare_stretch
+}

@@ -18,6 +18,8 @@ test "a wrong answer from the old module is refused" {
     (Spot { x: 2, y: 0, is_turned: false }, Fault.overlap),
     (Spot { x: 3, y: 1, is_turned: false }, Fault.off_cloth),
     (Spot { x: 3, y: 0, is_turned: true }, Fault.wrong_pose),
+    (Spot { x: 4, y: 0, is_turned: false }, Fault.bare_stretch),
+    (Spot { x: 1 << 55, y: 0, is_turned: false }, Fault.bare_stretch),
   )
 
   Legacy.pack_boxes.answer_next([Spot { x: 0, y: 0, is_turned: false }, second])
