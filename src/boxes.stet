@@ -19,8 +19,10 @@ pub fn pack(job: Job) -> Layout {
     may_lie_turned: first_pose(job, piece, true) is not none,
   })
 
+  width = Side(job.width())
+  spots = legacy.contained(() => Legacy.pack_boxes(boxes, width))
   var placements = List<Placement>()
-  for i, spot in Legacy.pack_boxes(boxes, Side(job.width())) {
+  for i, spot in spots {
     pose = first_pose(job, copies[i], spot.is_turned) else fail layout.Fault.wrong_pose
     placements.push(Placement { piece: copies[i], pose, x: spot.x, y: spot.y })
   }

@@ -30,7 +30,8 @@ pub fn Job.new(order: Order) -> Job {
   claim if succeeds { result.order == order }
 
   masks = order.pieces.map(piece => {
-    Legacy.make_mask(piece.outline.map(((x, y)) => Corner { x, y }), order.cell_mm, order.margin_mm)
+    outline = piece.outline.map(((x, y)) => Corner { x, y })
+    legacy.contained(() => Legacy.make_mask(outline, order.cell_mm, order.margin_mm))
   })
 
   for index, mask in masks {

@@ -1,5 +1,6 @@
 // The old C module, which is in legacy/. legacy.c answers this port by calling it.
 import glue
+import tasks
 import ./mask { Mask, Side }
 
 // These are the limits in legacy/cutroom.h, within which its arithmetic can't overflow.
@@ -20,4 +21,12 @@ pub port Legacy {
   // Returns a spot for each box, in the same order.
   pack_boxes(boxes: [Bounds], cloth_width: Side) readonly -> List<Spot> fails glue.LibraryError
     guarded claim if succeeds { result.size == boxes.size }
+}
+
+// A call panics if the old module crashes, or its answer doesn't fit the types above. This makes
+// that a failure like its others.
+pub fn contained<R: Copy + Owned>(call: concurrent fn() -> R fails glue.LibraryError) -> R {
+  tasks.isolated(() => call()) catch tasks.StopReport(_) {
+    fail glue.LibraryError { message: "it crashed, or its answer was malformed" }
+  }
 }

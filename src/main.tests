@@ -1,8 +1,9 @@
 // These tests run the real main, and the real C module, on a simulated machine.
+import sim
 import server/scenarios { CommandResult, run_command }
 import ./geometry { Point }
-import ./legacy { Legacy, Spot }
-import ./mask { Mask }
+import ./legacy { Bounds, CellSize, Corner, Legacy, Margin, Spot }
+import ./mask { Mask, Side }
 
 const hooks = """
   \{
@@ -80,14 +81,21 @@ test "a wrong layout from the old module exits with 4, and isn't printed" with s
   })
 }
 
+const hook_mask = Mask {
+  origin: Point { x: 0, y: 0 },
+  length: 3,
+  width: 2,
+  cells: [1, 1, 1, 1, 0, 0],
+}
+
 test "a wrong mask from the old module exits with 4, and no layout is printed" with scenarios {
-  right = Mask { origin: Point { x: 0, y: 0 }, length: 3, width: 2, cells: [1, 1, 1, 1, 0, 0] }
   wrong_box = "doesn't have the box of its outline and margin"
   (wrong, flaw) = each(
-    (Mask { ..right, origin: Point { x: 0, y: 50 } }, wrong_box),
-    (Mask { ..right, length: 2, width: 3 }, wrong_box),  // The order isn't to blame for this width.
-    (Mask { ..right, cells: [0, 0, 0, 0, 0, 0] }, "leaves out part of its inside"),
-    (Mask { ..right, cells: [1, 0, 0, 1, 1, 1] }, "leaves out part of its inside"),
+    (Mask { ..hook_mask, origin: Point { x: 0, y: 50 } }, wrong_box),
+    // The order isn't to blame for this width.
+    (Mask { ..hook_mask, length: 2, width: 3 }, wrong_box),
+    (Mask { ..hook_mask, cells: [0, 0, 0, 0, 0, 0] }, "leaves out part of its inside"),
+    (Mask { ..hook_mask, cells: [1, 0, 0, 1, 1, 1] }, "leaves out part of its inside"),
   )
 
   Legacy.make_mask.answer_next(wrong)
@@ -95,6 +103,39 @@ test "a wrong mask from the old module exits with 4, and no layout is printed" w
   with_tool(() => {
     expect run_command("hooks.json") == CommandResult { exit_code: 4, stderr }
   })
+}
+
+type Breakdown = error | crash_in_mask | crash_in_packing
+type BrokenLegacy { breakdown: Breakdown }
+
+BrokenLegacy is Legacy {
+  fn make_mask(self, _outline: [Corner], _cell_mm: CellSize, _margin_mm: Margin) -> Mask {
+    match @breakdown {
+      :error => fail glue.LibraryError { message: "out of memory" }
+      :crash_in_mask => panic("the library's process ended")
+      :crash_in_packing => hook_mask
+    }
+  }
+
+  fn pack_boxes(self, _boxes: [Bounds], _cloth_width: Side) -> List<Spot> {
+    panic("the library's process ended")
+  }
+}
+
+test "an error or a crash in the old module exits with 4" with scenarios {
+  (breakdown, reason) = each(
+    (Breakdown.error, "out of memory"),
+    (Breakdown.crash_in_mask, "it crashed, or its answer was malformed"),
+    (Breakdown.crash_in_packing, "it crashed, or its answer was malformed"),
+  )
+
+  sim.allow_panics(1)
+  stderr = "nest: the old module failed: {reason}\n"
+  with Legacy = BrokenLegacy { breakdown } {
+    with_tool(() => {
+      expect run_command("hooks.json") == CommandResult { exit_code: 4, stderr }
+    })
+  }
 }
 
 test "a damaged order is either planned or refused" (position: u16, new_byte: u8?) {

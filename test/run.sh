@@ -29,5 +29,10 @@ python3 -c 'import xml.dom.minidom as xml; assert len(xml.parse("out").getElemen
 expect_exit 2 "$PROGRAM" missing
 expect_text err 'no such file or folder'
 
+if [ -w /dev/full ]; then
+  expect_exit 3 sh -c '"$PROGRAM" "$0" --tries 1 > /dev/full' "$example"
+  expect_text err 'the output is incomplete'
+fi
+
 expect_exit 0 "$PROGRAM" --help
 expect_text out usage
