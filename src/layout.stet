@@ -96,7 +96,7 @@ spec fn are_apart(job: Job, a: Placement, b: Placement) -> Bool {
   }
 }
 
-spec fn is_in_order(placements: [Placement]) -> Bool {
+pub spec fn is_in_order(placements: [Placement]) -> Bool {
   every i in 0..placements.size {
     every j in i + 1..placements.size { placements[i].x <= placements[j].x }
   }

@@ -22,6 +22,20 @@ test "an outline may repeat a point, or end where it began" {
   expect order.pieces[0].corners().map(p => (p.x, p.y)) == [(0, 0), (90, 0), (0, -40)]
 }
 
+type Repeats = Int where 0 <= it <= 2
+
+// The masks are checked against `corners`, and the proofs take it on trust.
+test "however its points are repeated, an outline keeps each corner, in order" (
+  repeats: [Repeats; 6],
+) {
+  drawn: List<(Coordinate, Coordinate)> = [(0, 0), (5, 0), (9, 0), (4, 2), (0, 7)]
+  var piece = copy read(order_of(yoke)).pieces[0]
+  piece.outline.clear()
+  for i, point in drawn { piece.outline.grow_by(1 + repeats[i], point) }
+  piece.outline.grow_by(repeats[5], drawn[0])
+  expect piece.corners() == drawn.map(((x, y)) => Point { x, y })
+}
+
 test "a value that's missing, misspelled or out of range is refused, and named" {
   (right, wrong, path) = each(
     (`"hand":"left_only",`, "", "pieces[0].hand"),

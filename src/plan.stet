@@ -1,13 +1,14 @@
 // Everything that's printed comes from a Plan, and no Plan can be made without its claims.
 import ./boxes
 import ./job { Job }
-import ./layout { Fault, Layout, is_sound }
+import ./layout { Fault, Layout, is_in_order, is_sound }
 import ./order { Order }
 import ./search { Effort }
 
 pub type Plan { pub readonly job: Job, pub readonly boxed: Layout, pub readonly nested: Layout }
   claim is_sound(@job, @boxed)
   claim is_sound(@job, @nested)
+  claim is_in_order(@boxed.placements) and is_in_order(@nested.placements)
   claim @nested.length <= @boxed.length
 
 pub data BadOldLayout { fault: Fault }
