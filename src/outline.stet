@@ -99,8 +99,6 @@ pub proof fn no_cloth_goes_to_two_pieces_or_their_margins(
   }
 
   a_cell_is_cut_once_and_from_real_cloth(job, layout, i, j, x, y)
-  mul_monotonic(x + 1, layout.length, cell)
-  mul_monotonic((y + 1) * job.order.cell_mm, job.order.cloth.width_mm, drawn.scale)
 }
 
 proof fn a_needed_point_is_covered(

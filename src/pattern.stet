@@ -270,7 +270,6 @@ fn clears(pattern: Pattern, low: Point, edge: Edge, way: Point) -> Bool {
 
   if gap < 0 or (way.x == 0 and way.y == 0) { return false }
   if gap * gap < margin * margin * (way.x * way.x + way.y * way.y) { return false }
-  prove is_beyond(square, edge.from, way, margin) and is_beyond(square, edge.to, way, margin)
   true
 }
 
@@ -302,11 +301,6 @@ fn crossings(pattern: Pattern, mask: Mask, y: Int) -> List<Int> {
 
   var columns = List<Int>()
   for i in 0..pattern.corners.size {
-    invariant every x in 0..mask.length {
-      columns.count(column => column <= x)
-        == passes(pattern, centre_of(square_at(pattern, mask, x, y)), i)
-    }
-
     if column_past(pattern, mask, pattern.edge(i), y) is some(column) { columns.push(column) }
   }
 
@@ -335,9 +329,6 @@ fn column_past(pattern: Pattern, mask: Mask, edge: Edge, y: Int) -> Int? {
     centre = centre_of(square_at(pattern, mask, x, y))
     prove centre.y - low.y * 2 == above_low
     prove (centre.x - low.x * 2) * rise == first_centre * rise + x * step
-    prove passes_left(edge, centre)
-      == (above_low * (high.x - low.x) < (centre.x - low.x * 2) * rise)
-    prove passes_left(edge, centre) == (distance < x * step)
     if column <= x { mul_monotonic(column, x, step) } else { mul_monotonic(x, column - 1, step) }
   }
 

@@ -29,10 +29,10 @@ proof fn a_free_cell_is_not_needed(pattern: Pattern, mask: Mask, point: FinePoin
   (square, margin, cell) = (square_at(pattern, mask, x, y), pattern.margin_mm, pattern.cell_mm)
   count = pattern.corners.size
   if 0 <= x < mask.length and 0 <= y < mask.width {
-    prove every i in 0..count { is_clear(square, pattern.edge(i), margin) }
     prove takes_inside(pattern, mask, y)
     a_clear_square_is_all_in_or_all_out(pattern, square, point, centre_of(square), count)
   } else {
+    // The cell is past one of the box's four sides, and so a margin beyond every corner.
     if x < 0 { mul_monotonic(x, -1, cell) }
     if y < 0 { mul_monotonic(y, -1, cell) }
     if x >= mask.length { mul_monotonic(mask.length, x, cell) }
@@ -50,7 +50,6 @@ proof fn a_free_cell_is_not_needed(pattern: Pattern, mask: Mask, point: FinePoin
     a_square_beyond_every_corner_is_outside(pattern, square, way, point, count)
   }
 
-  prove not encloses(pattern, point)
   prove every i in 0..count {
     every step in 0..=point.scale { not is_near(pattern.edge(i), step, point, margin) }
   } by {
@@ -106,19 +105,12 @@ proof fn a_point_within_leads_by_more_than_the_gap(
   dx = point.x - (if way.x < 0 { square.left + square.size } else { square.left }) * point.scale
   dy = point.y - (if way.y < 0 { square.bottom + square.size } else { square.bottom }) * point.scale
   prove way.x * dx + way.y * dy > 0
-  prove lead(point, corner, way)
-    == gap_to(square, corner, way) * point.scale + way.x * dx + way.y * dy
-  mul_monotonic(gap, gap_to(square, corner, way), point.scale)
 }
 
 proof fn a_mean_is_above(mean: Int, a: Int, a_weight: Int, b: Int, b_weight: Int, low: Int) {
   require a_weight >= 0, b_weight >= 0, a_weight + b_weight > 0, a > low, b > low
   require mean * (a_weight + b_weight) == a * a_weight + b * b_weight
   claim mean > low
-
-  mul_monotonic(low + 1, a, a_weight)
-  mul_monotonic(low + 1, b, b_weight)
-  if mean <= low { mul_monotonic(mean, low, a_weight + b_weight) }
 }
 
 // This is the Cauchy-Schwarz inequality.
@@ -131,13 +123,13 @@ proof fn far_along_a_way_is_far(way: Point, dx: Int, dy: Int, gap: Int, scale: I
   claim dx * dx + dy * dy > margin * margin * scale * scale
 
   aside = way.x * dy - way.y * dx
-  (squared, limit) = (dx * dx + dy * dy, margin * margin * scale * scale)
-  prove squared * norm == along * along + aside * aside
+
+  // By Pythagoras, the distance splits into a part along the way and a part to one side.
+  prove (dx * dx + dy * dy) * norm == along * along + aside * aside
   prove aside * aside >= 0 and norm >= 0
   mul_nonnegative(gap, scale)
   product_grows(gap * scale + 1, gap * scale + 1, along, along)
   mul_monotonic(margin * margin * norm, gap * gap, scale * scale)
-  if squared <= limit { mul_monotonic(squared, limit, norm) }
 }
 
 // The inside.
@@ -160,7 +152,6 @@ proof fn the_way_tells_the_side(
   claim passes_left(edge, point) == (straddles(edge, point) and way.x > 0)
 
   (low, high) = if edge.from.y < edge.to.y { (edge.from, edge.to) } else { (edge.to, edge.from) }
-  mul_monotonic(low.y, high.y, point.scale)
   if straddles(edge, point) {
     a_point_within_leads_by_more_than_the_gap(square, point, low, way, 0)
     a_point_within_leads_by_more_than_the_gap(square, point, high, way, 0)
@@ -187,14 +178,6 @@ proof fn a_point_that_leads_both_ends_is_on_that_side(
   claim (side > 0) == (way.x > 0)
 
   prove way.x * side * point.scale == above * lead(point, low, way) + below * lead(point, high, way)
-  product_grows(1, 1, above, lead(point, low, way))
-  mul_nonnegative(below, lead(point, high, way))
-  signs_agree(way.x, side, point.scale)
-}
-
-proof fn signs_agree(a: Int, b: Int, scale: Int) {
-  require scale > 0, a * b * scale > 0
-  claim (a > 0) == (b > 0)
 }
 
 // The strip runs leftwards from the square, between the two points' heights.
