@@ -28,6 +28,8 @@
 - An outline may run either way, and may repeat a point at once or end on its first. It needs three
   corners, has no holes, and is refused if it crosses or touches itself.
 - The whole order is refused if one piece doesn't fit across the cloth in any pose that it's allowed.
+- No layout is printed if the old module's mask lacks a cell or has the wrong box, or if its layout
+  leaves a stretch of the roll bare. A mask with spare cells inside the right box is used as it is.
 - Lengths are whole cells, and a strip at the cloth's far edge that's narrower than a cell is unused.
 - The same order, tries and seed give the same layout on any number of cores. With the same seed,
   more tries never need more cloth.

@@ -23,7 +23,7 @@ takes about a second, and its report begins:
 `--format json` gives each outline as it lies on the cloth, and `svg` draws both layouts. `--tries`
 sets how many orders of the pieces are tried, and another `--seed` tries different ones. The exit
 code is 1 for a bad order, 2 for a wrong option or an unreadable file, 3 if output was lost, and 4
-if the C module failed or gave a wrong layout.
+if the C module failed, crashed, or gave a wrong mask or layout.
 
 ## An order
 
@@ -51,30 +51,54 @@ flipped over its grain line, and then turned counterclockwise.
 
 ## What's proved, checked and tested
 
-**Checked on every run.** Nothing is proved about the C module or the search. Both of their layouts
-go through one check. It's proved that no plan can be made without passing it, and that it passes a
-layout that's listed in order along the roll exactly when:
+**Checked on every run.** Nothing is proved about the C module or the search. Their answers go
+through two checks, and it's proved that no plan can be made without passing both.
+
+It's proved that a mask passes only if:
+
+- it takes every cell that has within it any point of the piece, or of the margin round the piece;
+- its box is the smallest that holds the outline and its margin.
+
+It's proved that a layout, old or nested, passes exactly when:
 
 - every piece is there in the ordered quantity, and nothing else is;
-- no cell is in two masks, or beyond the cloth's width or the layout's length, which is exact;
-- each piece is mirrored and turned only as its hand, its grain and the cloth allow.
+- no cell is in two masks, or beyond the cloth's width or the layout's length;
+- it leaves no stretch of the roll bare, before, between or after its pieces' boxes;
+- each piece is mirrored and turned only as its hand, its grain and the cloth allow;
+- its pieces are listed in order along the roll.
 
-**Proved.**
+**Proved of every plan.** Given those checks:
 
+- No two pieces overlap, and nor do their margins, and none of them is off the cloth. That's about
+  the true outlines, for points at any fraction of a millimetre. It leaves out the points that are
+  exactly on a line of the grid, where pieces may touch.
+- Every corner to cut is at least a margin from the cloth's sides and ends.
+- No left-only or right-only piece becomes its mirror image, and no grain arrow points the wrong way.
 - The nested layout is never longer than the old one. If the search does worse, the old one is used.
-- No allowed pose turns a left-only or right-only piece into its mirror image, or points a grain
-  arrow the wrong way.
-- A point of a drawing that's in a cell of its mask is put in a cell of cloth that the piece covers.
+
+The proofs start from each piece's corners, once the order is read and its repeated points are
+dropped. They stop at the corners on the cloth, before those are printed. They don't say that a run
+ends, or that it ends with a plan.
 
 **Only tested.**
 
-- That a mask covers its outline and margin. It's compared with a plain model, and
-  test/true_outlines.py measures the gaps between the printed outlines with no grid.
-- That both methods pass the check for every valid order, and that the search saves cloth. Sliding
-  is compared with trying every cell. The layout needn't be the shortest there is.
-- Reading the order, and writing the text, the JSON and the picture.
+- That every valid order's masks and layouts pass the checks.
+- That a mask takes no cell that it doesn't need. Masks are compared with plain models, on generated
+  outlines, cells and margins of all sizes (in masks of up to 60 cells each way), on the example's
+  garments and at the limits.
+- That the old module packs its boxes as NOTES.md says. A looser packing with no bare stretch would
+  pass the check, and make the saving look larger.
+- That the search saves cloth. Sliding is compared with trying every cell. The layout needn't be the
+  shortest there is.
+- That a seed repeats its layout, on 1 to 13 cores (test/cores.sh), and that more tries never need
+  more cloth.
+- Reading the order, refusing a bad one, and the exit codes.
+- Writing the text, the JSON and the picture. test/true_outlines.py reads all three back, in all
+  eight poses, and measures the gaps between the printed outlines with no grid.
 
 ## The code
 
-legacy/ is the old C module, which runs in a sandbox, behind src/legacy.stet. src/layout.stet has the
-rules and their check, src/slide.stet and src/search.stet the nesting, and src/plan.stet joins them.
+legacy/ is the old C module, which runs in a sandbox, behind src/legacy.stet. src/pattern.stet has
+the rules for a mask and their check, and src/layout.stet those for a layout. src/outline.stet
+carries both over to the lines that are cut. src/slide.stet and src/search.stet do the nesting, and
+src/plan.stet joins them.
