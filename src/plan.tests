@@ -1,5 +1,6 @@
 import ./legacy { Legacy, Spot }
 import ./order { Piece }
+import ./outline
 import ./samples { Sample, bar, hook, order_of, piece }
 
 test "the old method leaves a piece's whole box to it" {
@@ -34,6 +35,16 @@ test "a wrong answer from the old module is refused" {
 test "nesting uses the hollows that boxes waste" {
   plan = Plan(order_of(20, :two_way, [hook(4)]))
   expect (plan.boxed.length, plan.nested.length) == (12, 8)
+}
+
+test "on one-way cloth, every copy of a crosswise piece has the print the same way up" {
+  // These would nest more tightly if one had its peak towards the other end of the roll.
+  yoke = piece("yoke", 3, [(0, 0), (20, 0), (10, 10)])
+  plan = Plan(order_of(420, :one_way, [Piece { ..yoke, hand: :either, grain: :crosswise }]))
+  for placement in plan.nested.placements {
+    corners = outline.on_cloth(plan.job, placement)
+    expect corners[2].x - corners[0].x == -100
+  }
 }
 
 test "the old layout is kept where sliding does worse" {
