@@ -77,7 +77,7 @@ pub fn Pose.undo(self, point: Point, far: Point) -> Point {
   Point { x, y: if @is_mirrored { far.y - y } else { y } }
 }
 
-// These two say what an allowed pose does to the cloth that's cut, whatever the table above says.
+// These say what an allowed pose does to the cloth that's cut, whatever the table above says.
 
 // Positive if the path from a through b to c bends left, and negative if it bends right.
 pub spec fn bend(a: Point, b: Point, c: Point) -> Int {
@@ -113,4 +113,19 @@ pub proof fn the_grain_arrow_points_the_required_way(
   spec across = pose.apply(head, far).y - pose.apply(tail, far).y
   claim if grain == :lengthwise { across == 0 and (along > 0 or direction == :two_way) }
   claim if grain == :crosswise { along == 0 and (across > 0 or direction == :two_way) }
+}
+
+// A nap or a print runs along the roll, wherever the grain arrow points. So of any two points of a
+// piece, the same one has to be further up it in every copy.
+pub proof fn the_nap_runs_the_same_way_over_every_copy(
+  one: Pose,
+  other: Pose,
+  hand: Hand,
+  grain: Grain,
+  far: Point,
+  a: Point,
+  b: Point,
+) {
+  require grain != :free, one.suits(hand, grain, :one_way), other.suits(hand, grain, :one_way)
+  claim one.apply(b, far).x - one.apply(a, far).x == other.apply(b, far).x - other.apply(a, far).x
 }
