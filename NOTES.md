@@ -10,13 +10,17 @@
 - **Should `free` pieces follow the nap?** They're taken to be hidden ones, such as pocket bags, so
   they may take any quarter turn even on one-way cloth. There's no bias grain: draw such a piece at
   45° and call it `lengthwise`.
+- **May a crosswise piece be mirrored on one-way cloth?** It never is, since flipping it over its
+  grain line reverses the nap. Mirroring it and turning it by 270° would keep the nap, and might
+  save cloth, but its grain arrow would point at the other side of the cloth.
 
 ## What must always hold
 1. I get every piece in the quantity that I ordered, and nothing else.
 2. No two pieces overlap, and nor do their cutting margins.
 3. No part of a piece or its margin is off the cloth, or past the length that I'm told to unroll.
 4. A left-only or right-only piece is never mirrored.
-5. Every piece lies in the fabric direction that it requires.
+5. Every piece lies in the fabric direction that it requires. On one-way cloth, the nap runs the same
+   way over every copy of a piece that isn't `free`.
 6. The layout never uses more cloth than the old packing of bounding boxes.
 
 ## Other rules

@@ -46,7 +46,7 @@ flipped over its grain line, and then turned counterclockwise.
 | `direction` | `one_way` cloth has a nap or a print. `two_way` cloth also lets a piece turn by 180°. |
 | `margin_mm` | The room that each piece keeps all round it for the blade. |
 | `cell_mm` | The grid's size, which is 5 if it's left out. A finer one is tighter and slower. |
-| `hand` | `left_only` and `right_only` pieces are cut as drawn. An `either` piece may be mirrored. |
+| `hand` | `left_only` and `right_only` pieces are cut as drawn. An `either` piece may be mirrored, unless it's `crosswise` on `one_way` cloth, where that would reverse the nap. |
 | `grain` | `lengthwise` points along the roll, `crosswise` is turned 90°, and `free` takes any quarter turn on any cloth. |
 
 ## What's proved, checked and tested
@@ -74,6 +74,7 @@ It's proved that a layout, old or nested, passes exactly when:
   exactly on a line of the grid, where pieces may touch.
 - Every corner to cut is at least a margin from the cloth's sides and ends.
 - No left-only or right-only piece becomes its mirror image, and no grain arrow points the wrong way.
+- On one-way cloth, the nap runs the same way over every copy of a piece, unless its grain is `free`.
 - The nested layout is never longer than the old one. If the search does worse, the old one is used.
 
 The proofs start from each piece's corners, once the order is read and its repeated points are

@@ -33,8 +33,16 @@ table allows_turn(grain: Grain, direction: Direction, turn: Turn) -> Bool {
   _           | _        | _               => false
 }
 
+// A crosswise piece's grain line lies across the roll, so flipping it reverses the nap.
+table allows_mirroring(hand: Hand, grain: Grain, direction: Direction) -> Bool {
+  :left_only or :right_only | _          | _        => false
+  :either                   | :crosswise | :one_way => false
+  :either                   | _          | _        => true
+}
+
 pub fn Pose.suits(self, hand: Hand, grain: Grain, direction: Direction) -> Bool {
-  (hand == :either or not @is_mirrored) and allows_turn(grain, direction, @turn)
+  (not @is_mirrored or allows_mirroring(hand, grain, direction))
+    and allows_turn(grain, direction, @turn)
 }
 
 // The unmirrored ones come first.

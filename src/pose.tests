@@ -11,9 +11,10 @@ test "each grain allows its own turns" {
   expect names(allowed(hand, :free, each(Direction.all))) == "0 90 180 270"
 }
 
-test "a piece for either hand may be mirrored too" {
+test "a piece for either hand may be mirrored too, unless that reverses the nap" {
   expect names(allowed(:either, :lengthwise, :one_way)) == "0 m0"
   expect names(allowed(:either, :crosswise, :two_way)) == "90 270 m90 m270"
+  expect names(allowed(:either, :crosswise, :one_way)) == "90"
 }
 
 test "turns are counterclockwise, and come after mirroring" {

@@ -100,6 +100,9 @@ def check_cuts(order, cuts, length):
         assert piece["hand"] == "either" or not cut["is_mirrored"], order
         assert cut["turn_degrees"] in TURNS[piece["grain"], cloth["direction"]], order
         assert is_moved_copy(cut["outline"], posed(piece["outline"], cut["is_mirrored"], cut["turn_degrees"])), order
+        if cloth["direction"] == "one_way" and piece["grain"] != "free":
+            up_the_nap = (1, 0) if piece["grain"] == "lengthwise" else (0, -1)
+            assert posed([up_the_nap], cut["is_mirrored"], cut["turn_degrees"]) == [(1, 0)], order
         for x, y in cut["outline"]:
             assert margin <= x <= length - margin, order
             assert margin <= y <= cloth["width_mm"] - margin, order
