@@ -46,6 +46,12 @@ test "a name can't add markup" {
   expect picture.contains("<title>&lt;b&gt; &amp; c</title>")
 }
 
+test "a name can't put a character in the picture that XML forbids" {
+  name = each("a\u{fffe}", "a\u{ffff}")
+  picture = text(Plan(order_of(30, :one_way, [Piece { ..hook(1), name }])))
+  expect picture.count("<title>a\u{fffd}</title>") == 2
+}
+
 test "every piece is drawn once for each method" (sample: Sample) {
   plan = Plan(sample.order(), Effort { tries: 1 })
   expect text(plan).count("<polygon") == 2 * plan.job.copies().size
