@@ -18,7 +18,7 @@ pub fn text(plan: Plan) -> Text {
 
     """
 
-  picture.text()
+  picture.xml()
 }
 
 fn roll(job: Job, layout: Layout, title: Str, top: Int, gap: Int) -> Html {
