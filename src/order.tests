@@ -62,6 +62,12 @@ test "a value that's missing, misspelled or out of range is refused, and named" 
   panic("the order was accepted")
 }
 
+test "a name may have invisible characters, but is blank if it has no others" {
+  blank = each("\u{200b}", " \u{feff} ", "\u{3164}\u{200c}")
+  expect read(order_of(yoke.replace("yoke", blank))) fails json.Error { path: "pieces[0].name", .. }
+  expect read(order_of(yoke.replace("yoke", "yo{blank}ke"))).pieces[0].name == "yo{blank}ke"
+}
+
 test "an order that can't be cut as written is refused" {
   expect read(order_of("")) fails Mistake.no_pieces
   expect read(order_of("{yoke},{yoke.replace("yoke", "Yoke ")}")) fails Mistake.repeated_name(
