@@ -10,7 +10,7 @@ pub type ClothWidth = Int where 1 <= it <= 10_000
 pub type Quantity = u16 where it >= 1
 
 pub type Name = Text
-  where not unicode.trim(it).is_empty(), "can't be blank",
+  where it.chars.any(c => not (c.is_space() or unicode.is_default_ignorable(c))), "can't be blank",
     it.chars.all(c => not c.is_unsafe_to_print()), "can't have control characters"
 
 // Hand, grain and direction have no defaults, since a wrong guess at one would spoil the cloth.
