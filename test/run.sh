@@ -34,5 +34,13 @@ if [ -w /dev/full ]; then
   expect_text err 'the output is incomplete'
 fi
 
+# The pipe's reader is gone before the program starts.
+expect_exit 3 python3 -c '
+import os, subprocess, sys
+reader, writer = os.pipe()
+os.close(reader)
+sys.exit(subprocess.call(sys.argv[1:], stdout=writer))' "$PROGRAM" "$example" --tries 1
+expect_text err 'the output is incomplete'
+
 expect_exit 0 "$PROGRAM" --help
 expect_text out usage
