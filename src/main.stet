@@ -62,7 +62,7 @@ fn main() -> u8 {
     }
   }
 
-  io.with_stdout(add => add(render(cutting_plan, options.format))) catch e {
+  io.write_stdout(render(cutting_plan, options.format)) catch e {
     return stop(:no_output, "the output is incomplete: {e}")
   }
 
