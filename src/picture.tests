@@ -25,20 +25,31 @@ test "each pose has its own outline, and an arrow that points as its grain does"
 
   placement = Placement { piece: 0, pose: Pose { is_mirrored, turn }, x: 2, y: 1 }
   drawn = piece(job, placement, 7, 15).text()
-  expect listed(points_of("polygon", drawn)) == corners
+  expect drawn.contains("<polygon points=\"{corners}\"")
   expect drawn.contains(">7</text>")
 
-  arrow = points_of("polyline", drawn)
+  arrow = arrow_in(drawn)
   (tail, tip) = (arrow[0], arrow[3])
-  expect ((tip.x - tail.x).sign(), (tip.y - tail.y).sign()) == heading
+  expect (sign(tip.0 - tail.0), sign(tip.1 - tail.1)) == heading
 }
 
-fn points_of(tag: Str, svg: Str) -> List<Point> {
-  rest = svg.cut_text("<{tag} points=\"").1 else panic("the picture has no such element")
+fn sign(value: F64) -> Int {
+  if value > 0.0 { 1 } else if value < 0.0 { -1 } else { 0 }
+}
+
+fn arrow_in(svg: Str) -> List<(F64, F64)> {
+  rest = svg.cut_text("<polyline points=\"").1 else panic("the picture has no arrow")
   rest.cut('"').0.words().map(pair => {
-    [x, y] = pair.split(',').filter_map(number => number.to_int()) else panic("it isn't a point")
-    Point { x, y }
+    [x, y] = pair.split(',').filter_map(number => number.to_float()) else panic("it isn't a point")
+    (x, y)
   })
+}
+
+test "a short piece's arrow is on it, and not on the next piece" {
+  band = samples.piece("band", 1, [(0, 0), (5, 0), (5, 70), (0, 70)])
+  for (x, y) in arrow_in(text(Plan(order_of(1500, :one_way, [band])))) {
+    expect 0.0 < x < 50.0 and 800.0 < y < 1500.0
+  }
 }
 
 test "a name can't add markup" {
