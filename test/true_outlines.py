@@ -52,16 +52,24 @@ def is_strictly_inside(point, outline):
     return crossings % 2 == 1
 
 
+def cross(a, b, c, d):
+    return bend(a, b, c) * bend(a, b, d) < 0 and bend(c, d, a) * bend(c, d, b) < 0
+
+
 def intrudes(one, other, gap):
     for a, b in edges(one):
         middle = [Fraction(a[0] + b[0], 2), Fraction(a[1] + b[1], 2)]
         if is_strictly_inside(a, other) or is_strictly_inside(middle, other):
             return True
         for c, d in edges(other):
-            crosses = bend(a, b, c) * bend(a, b, d) < 0 and bend(c, d, a) * bend(c, d, b) < 0
-            if crosses or is_nearer(a, c, d, gap):
+            if cross(a, b, c, d) or is_nearer(a, c, d, gap):
                 return True
     return sorted(one) == sorted(other)
+
+
+def lies_on(mark, outline):
+    leaves = any(cross(*one, *other) for one in edges(mark) for other in edges(outline))
+    return not leaves and all(is_strictly_inside(point, outline) for point in mark)
 
 
 def boxes_are_apart(one, other, gap):
@@ -132,18 +140,19 @@ def runs_counterclockwise(outline):
     return sum(bend([0, 0], a, b) for a, b in edges(outline)) > 0
 
 
+def points(order, element, read_number):
+    pairs = [pair.split(",") for pair in element.get("points").split()]
+    return [[read_number(x), order["cloth"]["width_mm"] - read_number(y)] for x, y in pairs]
+
+
 def cuts_in_picture(order, roll):
     """Reads a roll as a cutter would: each piece's turn from its arrow, and its hand from its shape."""
-
-    def points(element):
-        pairs = [pair.split(",") for pair in element.get("points").split()]
-        return [[int(x), order["cloth"]["width_mm"] - int(y)] for x, y in pairs]
-
     drawn = {piece["name"]: piece["outline"] for piece in order["pieces"]}
     cuts = []
     for polygon, arrow in zip(roll.findall("{*}polygon"), roll.findall("{*}polyline"), strict=True):
-        name, outline = polygon.findtext("{*}title"), points(polygon)
-        tail, _, _, tip, _, _ = points(arrow)
+        name, outline = polygon.findtext("{*}title"), points(order, polygon, int)
+        tail, _, _, tip, _, _ = points(order, arrow, float)
+        assert lies_on(points(order, arrow, float), outline), order
         degrees = round(math.degrees(math.atan2(tip[1] - tail[1], tip[0] - tail[0]))) % 360
         is_mirrored = runs_counterclockwise(outline) != runs_counterclockwise(drawn[name])
         cuts.append({"piece": name, "turn_degrees": degrees, "is_mirrored": is_mirrored, "outline": outline})
@@ -159,13 +168,13 @@ def check_roll(order, roll, title, length):
     cuts = cuts_in_picture(order, roll)
     check_cuts(order, cuts, length)
 
-    # A number is the report's, and is centred in one of its piece's cells, which may be in the margin.
-    reach = order["margin_mm"] + 1.5 * order["cell_mm"]
+    # A number is the report's, and is all on its piece. A digit takes about 0.6 by 0.8 of the font's size.
     for number, (label, cut) in enumerate(zip(labels, cuts, strict=True), 1):
         assert label.text == str(number), order
-        centre = [int(label.get("x")), width - int(label.get("y")) + int(label.get("font-size")) // 3]
-        is_beside = any(is_nearer(centre, a, b, reach) for a, b in edges(cut["outline"]))
-        assert is_beside or is_strictly_inside(centre, cut["outline"]), order
+        x, baseline, size = (float(label.get(name)) for name in ("x", "y", "font-size"))
+        y, dx, dy = width - baseline + size / 3, 0.3 * size * len(label.text), 0.4 * size
+        box = [[x - dx, y - dy], [x + dx, y - dy], [x + dx, y + dy], [x - dx, y + dy]]
+        assert size > 0 and lies_on(box, cut["outline"]), order
     return cuts
 
 
@@ -226,6 +235,24 @@ def enlarged(order, factor):
     return order
 
 
+def random_facing(rng):
+    """A C that's from a millimetre thick, and may open either way."""
+    thick = rng.choice([1, 8, 60])
+    x, y = thick + rng.randint(1, 300), 2 * thick + rng.randint(1, 300)
+    outline = [(0, 0), (x, 0), (x, thick), (thick, thick), (thick, y - thick), (x, y - thick), (x, y), (0, y)]
+    return posed(outline, False, rng.choice([0, 90, 180, 270]))
+
+
+def hard_to_mark(rng):
+    """Hollow pieces and small ones, on cloth so wide that the picture's lettering is large."""
+    order = random_order(rng)
+    order["cloth"]["width_mm"] = rng.choice([1500, 10000])
+    order["margin_mm"], order["cell_mm"] = rng.choice([0, 10, 50]), rng.choice([5, 16, 100])
+    for piece in order["pieces"][::2]:
+        piece["outline"] = random_facing(rng)
+    return order
+
+
 outfits = json.loads(EXAMPLE.read_text())
 for direction in ["two_way", "one_way"]:
     outfits["cloth"]["direction"] = direction
@@ -240,3 +267,6 @@ assert len(poses) == 8, f"the orders only used these poses: {poses}"
 
 for seed in range(150, 180):
     check(enlarged(random_order(random.Random(seed)), 16), "--tries", "40", "--seed", str(seed))
+
+for seed in range(180, 220):
+    check(hard_to_mark(random.Random(seed)), "--tries", "4")
