@@ -40,3 +40,4 @@
 - Without `--tries`, it tries 60,000 orders divided by the number of pieces to cut, but from 4 to 2,000.
 - Pieces are numbered in order along the roll. The report's ranges are the outline's, without its
   margin, and its percentage is rounded down.
+- In the picture, a piece's number and grain arrow shrink until they fit inside its outline.

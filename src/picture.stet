@@ -2,6 +2,7 @@
 import markup
 import ./geometry { Point }
 import ./job { Job }
+import ./label { Label }
 import ./layout { Layout, Placement }
 import ./outline
 import ./plan { Plan }
@@ -40,24 +41,32 @@ const colors: List<Text> = [
   "#b8c0ff", "#d4a373", "#c7e9b0", "#ffc8dd", "#9db4c0", "#f28482",
 ]
 
+const arrow_shape: List<(F64, F64)> = [
+  (1.0, 0.0),
+  (1.5, 0.0),
+  (1.5, 0.2),
+  (2.0, 0.0),
+  (1.5, -0.2),
+  (1.5, 0.0),
+]
+
 // The outline, with its number, and an arrow that points as its grain line does.
 fn piece(job: Job, placement: Placement, number: Int, gap: Int) -> Html {
-  size = gap.ceil_div(3)
-  middle = label_point(job, placement.piece)
-  label = on_page(job, outline.locate(job, placement, middle))
   corners = outline.on_cloth(job, placement).map(corner => on_page(job, corner))
-  (neck, barb) = (3 * size / 2, size / 5)
-  drawn_arrow = [(size, 0), (neck, 0), (neck, barb), (2 * size, 0), (neck, -barb), (neck, 0)]
-  arrow = drawn_arrow.map(((x, y)) => {
-    on_page(job, outline.locate(job, placement, Point { x: middle.x + x, y: middle.y + y }))
+  heading = grain_heading(job, placement)
+  label = Label(corners, heading, F64(gap) / 3.0)
+  arrow = arrow_shape.map(((ahead, aside)) => {
+    (x, y) = label.offset(heading, ahead, aside)
+    "{mm(x)},{mm(y)}"
   })
 
+  font = label.size * min(1.0, 3.0 / F64("{number}".size))  // There's room for three digits.
   name = job.order.pieces[placement.piece].name
   color = colors[placement.piece % colors.size]
   """
     <polygon points="{listed(corners)}" fill="{color}" stroke="#333"><title>{name}</title></polygon>
-    <polyline points="{listed(arrow)}" fill="#333" stroke="#333" stroke-width="{size.ceil_div(20)}"/>
-    <text x="{label.x}" y="{label.y + size / 3}" font-size="{size}" text-anchor="middle">{number}</text>
+    <polyline points="{arrow.join(" ")}" fill="#333" stroke="#333" stroke-width="{mm(label.size / 20.0)}"/>
+    <text x="{mm(label.x)}" y="{mm(label.y + font / 3.0)}" font-size="{mm(font)}" text-anchor="middle">{number}</text>
 
     """
 }
@@ -69,12 +78,11 @@ fn on_page(job: Job, point: Point) -> Point {
 
 fn listed(points: [Point]) -> Text { points.map(point => "{point.x},{point.y}").join(" ") }
 
-// A point of the drawing that's on the piece, as its box's centre may not be: the middle one of the
-// cells in its mask's middle column.
-fn label_point(job: Job, piece: Size) -> Point {
-  (mask, cell) = (job.masks[piece], job.order.cell_mm)
-  x = mask.length / 2
-  rows = List.filled_by(mask.width, y => y).filter(y => mask.takes(x, y))
-  y = rows[rows.size / 2]
-  Point { x: mask.origin.x + x * cell + cell / 2, y: mask.origin.y + y * cell + cell / 2 }
+// Where a step along the drawing's grain line goes on the page.
+fn grain_heading(job: Job, placement: Placement) -> Point {
+  tail = on_page(job, outline.locate(job, placement, Point { x: 0, y: 0 }))
+  head = on_page(job, outline.locate(job, placement, Point { x: 1, y: 0 }))
+  Point { x: head.x - tail.x, y: head.y - tail.y }
 }
+
+fn mm(length: F64) -> Text { length.to_fixed(2) }
