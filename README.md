@@ -72,6 +72,7 @@ It's proved that a layout, old or nested, passes exactly when:
 - No two pieces overlap, and nor do their margins, and none of them is off the cloth. That's about
   the true outlines, for points at any fraction of a millimetre. It leaves out the points that are
   exactly on a line of the grid, where pieces may touch.
+- Each outline to cut has all of its drawing's corners, in order, with the same shape and size.
 - Every corner to cut is at least a margin from the cloth's sides and ends.
 - No left-only or right-only piece becomes its mirror image, and no grain arrow points the wrong way.
 - On one-way cloth, the nap runs the same way over every copy of a piece, unless its grain is `free`.

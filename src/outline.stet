@@ -44,6 +44,15 @@ spec fn locate_finely(job: Job, placement: Placement, drawn: FinePoint) -> FineP
 
 // The corners to cut along, in the order in which they were drawn.
 pub fn on_cloth(job: Job, placement: Placement) -> List<Point> {
+  require placement.piece < job.masks.size
+
+  // These are the same points that the claims about overlaps are about.
+  spec drawn = job.order.pattern(placement.piece).corners
+  claim result.size == drawn.size
+  claim every i, corner in drawn {
+    finely(result[i]) == locate_finely(job, placement, finely(corner))
+  }
+
   job.order.pieces[placement.piece].corners().map(corner => locate(job, placement, corner))
 }
 
@@ -182,4 +191,63 @@ pub proof fn only_mirroring_changes_the_hand(
 
   spec before = bend(drawn[0], drawn[1], drawn[2])
   claim bend(cut[0], cut[1], cut[2]) == if placement.pose.is_mirrored { -before } else { before }
+}
+
+// This is about any three of the corners that are printed for a piece, and mentions no pose.
+pub proof fn a_cut_has_the_shape_hand_and_grain_that_were_ordered(
+  job: Job,
+  layout: Layout,
+  index: Size,
+  cut: List<Point>,
+  a: Size,
+  b: Size,
+  c: Size,
+) {
+  require is_sound(job, layout), index < layout.placements.size
+
+  spec piece = job.order.pieces[layout.placements[index].piece]
+  spec drawn = job.order.pattern(layout.placements[index].piece).corners
+
+  require cut == on_cloth(job, layout.placements[index])
+  require a < drawn.size, b < drawn.size, c < drawn.size
+
+  spec dx = drawn[b].x - drawn[a].x
+  spec dy = drawn[b].y - drawn[a].y
+  spec along = cut[b].x - cut[a].x
+  spec across = cut[b].y - cut[a].y
+  spec is_two_way = job.order.cloth.direction == :two_way
+  claim (along.abs() == dx.abs() and across.abs() == dy.abs())
+    or (along.abs() == dy.abs() and across.abs() == dx.abs())
+  claim piece.hand == :either or bend(cut[a], cut[b], cut[c]) == bend(drawn[a], drawn[b], drawn[c])
+  claim if piece.grain == :lengthwise { along == dx or (is_two_way and along == -dx) }
+  claim if piece.grain == :crosswise {
+    if is_two_way { across == dx or across == -dx } else { across == dx and along == -dy }
+  }
+
+  placement = layout.placements[index]
+  a_step_is_only_flipped_and_turned(job, placement, drawn[a], drawn[b], cut[a], cut[b])
+  a_step_is_only_flipped_and_turned(job, placement, drawn[a], drawn[c], cut[a], cut[c])
+  prove placement.pose.suits(piece.hand, piece.grain, job.order.cloth.direction)
+}
+
+proof fn a_step_is_only_flipped_and_turned(
+  job: Job,
+  placement: Placement,
+  from: Point,
+  to: Point,
+  cut_from: Point,
+  cut_to: Point,
+) {
+  require placement.piece < job.masks.size
+  require finely(cut_from) == locate_finely(job, placement, finely(from))
+  require finely(cut_to) == locate_finely(job, placement, finely(to))
+
+  spec dx = to.x - from.x
+  spec dy = if placement.pose.is_mirrored { from.y - to.y } else { to.y - from.y }
+  claim (cut_to.x - cut_from.x, cut_to.y - cut_from.y) == match placement.pose.turn {
+    :zero => (dx, dy)
+    :quarter => (-dy, dx)
+    :half => (-dx, -dy)
+    :three_quarters => (dy, -dx)
+  }
 }
