@@ -76,6 +76,7 @@ It's proved that a layout, old or nested, passes exactly when:
 - Every corner to cut is at least a margin from the cloth's sides and ends.
 - No left-only or right-only piece becomes its mirror image, and no grain arrow points the wrong way.
 - On one-way cloth, the nap runs the same way over every copy of a piece, unless its grain is `free`.
+- Each length, old or nested, ends exactly where the last mask of its layout does.
 - The nested layout is never longer than the old one. If the search does worse, the old one is used.
 
 The proofs start from each piece's corners, once the order is read and its repeated points are

@@ -32,9 +32,23 @@ pub fn Plan.new(order: Order, effort: Effort = Effort {}) -> Plan {
   Plan { job, boxed, nested }
 }
 
-pub fn Plan.boxed_mm(self) -> Int { @boxed.length * @job.order.cell_mm }
+// A length that's too short would cut a piece off, and one that's too long would misstate the
+// saving.
+spec fn is_just_enough(job: Job, layout: Layout, length_mm: Int) -> Bool {
+  require is_sound(job, layout)
+
+  (every placement in layout.placements { placement.end(job) * job.order.cell_mm <= length_mm })
+    and (any placement in layout.placements { placement.end(job) * job.order.cell_mm == length_mm })
+}
+
+pub fn Plan.boxed_mm(self) -> Int {
+  claim is_just_enough(@job, @boxed, result)
+
+  @boxed.length * @job.order.cell_mm
+}
 
 pub fn Plan.nested_mm(self) -> Int {
+  claim is_just_enough(@job, @nested, result)
   claim result <= @boxed_mm()
 
   @nested.length * @job.order.cell_mm
