@@ -89,8 +89,9 @@ ends, or that it ends with a plan.
 - That a mask takes no cell that it doesn't need. Masks are compared with plain models, on generated
   outlines, cells and margins of all sizes (in masks of up to 60 cells each way), on the example's
   garments and at the limits.
-- That the old module packs its boxes as NOTES.md says. A looser packing with no bare stretch would
-  pass the check, and make the saving look larger.
+- That the old module packs its boxes as NOTES.md says. It's compared with a plain model, box by box,
+  on generated orders and the example. A run doesn't check that, so there a looser packing with no
+  bare stretch would pass, and make the saving look larger.
 - That the search saves cloth. Sliding is compared with trying every cell. The layout needn't be the
   shortest there is.
 - That a seed repeats its layout, on 1 to 13 cores (test/cores.sh), and that more tries never need
