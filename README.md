@@ -22,8 +22,9 @@ takes about a second, and its report begins:
 
 `--format json` gives each outline as it lies on the cloth, and `svg` draws both layouts. `--tries`
 sets how many orders of the pieces are tried, and another `--seed` tries different ones. The exit
-code is 1 for a bad order, 2 for a wrong option or an unreadable file, 3 if output was lost, and 4
-if the C module failed, crashed, or gave a wrong mask or layout.
+code is 1 for a bad order, 2 for a wrong option, an unreadable file or a missing main.foreign, 3 if
+the layout couldn't all be written, and 4 if the C module failed, crashed, or gave a wrong mask or
+layout.
 
 ## An order
 
@@ -80,8 +81,8 @@ It's proved that a layout, old or nested, passes exactly when:
 - The nested layout is never longer than the old one. If the search does worse, the old one is used.
 
 The proofs start from each piece's corners, once the order is read and its repeated points are
-dropped. They stop at the corners on the cloth, before those are printed. They don't say that a run
-ends, or that it ends with a plan.
+dropped. They stop at the corners on the cloth and the two lengths, before those are printed. They
+don't say that a run ends, or that it ends with a plan.
 
 **Only tested.**
 
@@ -98,7 +99,8 @@ ends, or that it ends with a plan.
   more cloth.
 - Reading the order, refusing a bad one, and the exit codes.
 - Writing the text, the JSON and the picture. test/true_outlines.py reads all three back, in all
-  eight poses, and measures the gaps between the printed outlines with no grid.
+  eight poses, and measures the gaps between the printed outlines with no grid. It also checks that
+  each number and arrow is on its own piece.
 
 ## The code
 

@@ -14,7 +14,7 @@ pub data Effort { tries: Tries? = none, seed: u64 = 1 }
 // Orders are tried this many at a time. It's fixed, so the result doesn't depend on the machine.
 const batch_size = 8
 
-// A try takes time in proportion to the number of pieces, so a large order gets fewer.
+// A try's time grows with the pieces to cut times their kinds, so a large order gets fewer.
 fn usual_tries(piece_count: Size) -> Tries { (60_000 / piece_count).clamp(4, 2000) }
 
 type Attempt { steps: List<Step>, outcome: Outcome }
