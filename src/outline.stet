@@ -68,7 +68,6 @@ pub proof fn every_corner_is_a_margin_inside_the_cloth(job: Job, layout: Layout,
 
   placement = layout.placements[index]
   (mask, cell) = (job.masks[placement.piece], job.order.cell_mm)
-  prove pattern.is_in_box(job.order.pattern(placement.piece), mask)
   mul_monotonic(placement.x + mask.along(placement.pose), layout.length, cell)
   mul_monotonic(placement.y + mask.across(placement.pose), job.width(), cell)
 }

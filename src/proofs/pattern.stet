@@ -33,6 +33,7 @@ proof fn a_free_cell_is_not_needed(pattern: Pattern, mask: Mask, point: FinePoin
     a_clear_square_is_all_in_or_all_out(pattern, square, point, centre_of(square), count)
   } else {
     // The cell is past one of the box's four sides, and so a margin beyond every corner.
+    // The cell is past one of the box's four sides.
     if x < 0 { mul_monotonic(x, -1, cell) }
     if y < 0 { mul_monotonic(y, -1, cell) }
     if x >= mask.length { mul_monotonic(mask.length, x, cell) }
@@ -127,7 +128,6 @@ proof fn far_along_a_way_is_far(way: Point, dx: Int, dy: Int, gap: Int, scale: I
   // By Pythagoras, the distance splits into a part along the way and a part to one side.
   prove (dx * dx + dy * dy) * norm == along * along + aside * aside
   prove aside * aside >= 0 and norm >= 0
-  mul_nonnegative(gap, scale)
   product_grows(gap * scale + 1, gap * scale + 1, along, along)
   mul_monotonic(margin * margin * norm, gap * gap, scale * scale)
 }
