@@ -1,7 +1,7 @@
 // An order on the grid: its pieces' masks, as the old module makes them, and the cloth in cells.
 import ./legacy { Corner, Legacy }
 import ./mask { Mask }
-import ./order { Order }
+import ./order { EndLength, Order }
 import ./pattern { Flaw, is_mask_of }
 import ./pose { Pose }
 
@@ -24,8 +24,16 @@ pub TooWide is Shown {
   }
 }
 
-// Fails unless every mask passes its check, and fits across the cloth in some pose that it's
-// allowed.
+pub data TooLong { name: Text, needed_mm: Int, table_mm: Int }
+
+pub TooLong is Shown {
+  fn text(self) -> Text {
+    "\"{@name}\" needs a lay of {@needed_mm} mm with its margins and the ends, and the table is {@table_mm} mm"
+  }
+}
+
+// Fails unless every mask passes its check, and fits both the cloth and any table in some pose that
+// it's allowed.
 pub fn Job.new(order: Order) -> Job {
   claim if succeeds { result.order == order }
 
@@ -53,6 +61,20 @@ pub fn Job.new(order: Order) -> Job {
     }
   }
 
+  // This comes last, so that the table isn't blamed for an order that's refused without one.
+  table = order.table else return job
+  for index, mask in job.masks {
+    poses = job.allowed_poses(index).filter(pose => mask.across(pose) <= job.width())
+    shortest = poses.map(pose => mask.along(pose)).min() else panic("some pose fits across")
+    if shortest > job.room() {
+      fail TooLong {
+        name: order.pieces[index].name,
+        needed_mm: job.lay_mm(shortest),
+        table_mm: table.length_mm,
+      }
+    }
+  }
+
   job
 }
 
@@ -62,6 +84,17 @@ pub fn Job.width(self) -> Size {
 
   @order.cloth.width_mm / @order.cell_mm
 }
+
+// The most cells that a lay can have between its ends. Without a table, there's no limit.
+pub fn Job.room(self) -> Int {
+  table = @order.table else return Int.max_value()
+  (table.length_mm - 2 * table.end_mm).floor_div(@order.cell_mm)
+}
+
+pub fn Job.end_mm(self) -> EndLength { @order.table?.end_mm else 0 }
+
+// The length of a lay that has so many cells between its ends.
+pub fn Job.lay_mm(self, cells: Int) -> Int { cells * @order.cell_mm + 2 * @end_mm() }
 
 pub fn Job.allowed_poses(self, index: Size) -> List<Pose> {
   piece = @order.pieces[index]

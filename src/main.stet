@@ -56,6 +56,7 @@ fn main() -> u8 {
       json.Error(error) => stop(:bad_order, "{error}")
       order.Mistake(mistake) => stop(:bad_order, "{mistake}")
       job.TooWide(too_wide) => stop(:bad_order, "{too_wide}")
+      job.TooLong(too_long) => stop(:bad_order, "{too_long}")
       glue.LibraryError(error) => stop(:old_module, "the old module failed: {error.message}")
       job.BadMask(bad) => stop(:old_module, "{bad}")
       plan.BadOldLayout(bad) => stop(:old_module, "{bad}")

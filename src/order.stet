@@ -8,6 +8,9 @@ import ./pose { Direction, Grain, Hand }
 
 pub type ClothWidth = Int where 1 <= it <= 10_000
 pub type Quantity = u16 where it >= 1
+pub type TableLength = Int where 1 <= it <= 100_000
+pub type EndLength = Int where 0 <= it <= 1000
+pub type Plies = Int where 1 <= it <= 500
 
 pub type Name = Text
   where it.chars.any(c => not (c.is_space() or unicode.is_default_ignorable(c))), "can't be blank",
@@ -24,9 +27,18 @@ pub data Piece {
 
 pub data Cloth { width_mm: ClothWidth, direction: Direction }
 
-pub data Order { cloth: Cloth, margin_mm: Margin, cell_mm: CellSize = 5, pieces: List<Piece> }
+// Every lay on the table leaves end_mm clear at each of its ends.
+pub data Table { length_mm: TableLength, end_mm: EndLength, max_plies: Plies }
 
-Order is Json
+pub data Order {
+  cloth: Cloth,
+  margin_mm: Margin,
+  cell_mm: CellSize = 5,
+  table: Table? = none,
+  pieces: List<Piece>,
+}
+
+Order is Json { null_is_none = false }
 
 pub type Mistake = no_pieces | repeated_name(Text) | too_few_corners(Text) | tangled(Text, Point)
 

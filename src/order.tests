@@ -79,3 +79,41 @@ test "an order that can't be cut as written is refused" {
     y: 0,
   })
 }
+
+fn with_table(table: Str) -> Text {
+  order_of(yoke).replace(`"pieces"`, `"table":` + table + `,"pieces"`)
+}
+
+test "a table is read, up to its limits" {
+  expect read(with_table(`{"length_mm":1,"end_mm":0,"max_plies":1}`)).table
+    == Table { length_mm: 1, end_mm: 0, max_plies: 1 }
+  expect read(with_table(`{"length_mm":100000,"end_mm":1000,"max_plies":500}`)).table
+    == Table { length_mm: 100_000, end_mm: 1000, max_plies: 500 }
+}
+
+test "a table is refused unless it's just three whole numbers in range" {
+  good = `{"length_mm":6000,"end_mm":20,"max_plies":8}`
+  (right, wrong, path) = each(
+    (good, "null", "table"),
+    (good, "[6000,20,8]", "table"),
+    (`"length_mm":6000,`, "", "table.length_mm"),
+    ("6000", "0", "table.length_mm"),
+    ("6000", "100001", "table.length_mm"),
+    ("6000", `"6000"`, "table.length_mm"),
+    (`"end_mm":20,`, "", "table.end_mm"),
+    ("20", "-1", "table.end_mm"),
+    ("20", "1001", "table.end_mm"),
+    ("20", "20.5", "table.end_mm"),
+    (`,"max_plies":8`, "", "table.max_plies"),
+    ("8", "0", "table.max_plies"),
+    ("8", "501", "table.max_plies"),
+    ("8", `8,"width_mm":1`, "table.width_mm"),
+  )
+
+  _ = read(with_table(good.replace(right, wrong))) catch json.Error(e) {
+    expect e.path == path
+    return
+  }
+
+  panic("the order was accepted")
+}

@@ -4,7 +4,7 @@ import ./geometry { Point }
 import ./job { Job }
 import ./legacy { Coordinate, Corner, Legacy }
 import ./mask { Mask }
-import ./order { Cloth, ClothWidth, Order, Piece, Quantity }
+import ./order { Cloth, ClothWidth, EndLength, Order, Piece, Plies, Quantity, Table, TableLength }
 import ./pattern { Pattern }
 import ./pose { Direction, Grain, Hand }
 
@@ -31,6 +31,15 @@ pub fn order_of(width_mm: ClothWidth, direction: Direction, pieces: [Piece]) -> 
 
 pub fn job_of(width_mm: ClothWidth, direction: Direction, pieces: [Piece]) -> Job {
   Job(order_of(width_mm, direction, pieces))
+}
+
+pub fn on_table(
+  order: Order,
+  length_mm: TableLength,
+  end_mm: EndLength = 0,
+  max_plies: Plies = 1,
+) -> Order {
+  Order { ..order, table: Table { length_mm, end_mm, max_plies } }
 }
 
 // The types below are for generated orders.
