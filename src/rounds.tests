@@ -1,0 +1,41 @@
+import ./order { Order, Quantity }
+import ./samples { bar, on_table, order_of }
+
+fn bars(quantities: [Quantity]) -> Order {
+  order_of(10, :one_way, quantities.map(quantity => bar(quantity, 1)))
+}
+
+fn described(quantities: [Quantity], max_plies: Plies) -> Text {
+  rounds = of(Job(on_table(bars(quantities), 10, 0, max_plies)))
+  rounds.map(round => "{round.plies} x {round.outlines}").join(", ")
+}
+
+test described {
+  [6, 2, 6], 8          => "6 x [0, 2], 2 x [1]"
+  [11, 4], 50           => "4 x [0, 0, 1], 3 x [0]"
+  [10, 10, 1], 8        => "8 x [0, 1], 2 x [0, 1], 1 x [2]"
+  [9, 10, 11, 3, 3], 8  => "3 x [0, 0, 0, 1, 1, 1, 2, 2, 2, 3, 4], 1 x [1, 2, 2]"
+  [5, 5, 5, 8, 3, 1], 8 => "5 x [0, 1, 2, 3], 3 x [3, 4], 1 x [5]"
+  [2, 2], 1             => "1 x [0, 0, 1, 1]"
+  [1001], 500           => "500 x [0, 0], 1 x [0]"
+}
+
+test "without a table, there's one round of one ply" {
+  expect of(Job(bars([2, 2]))) == [Round { plies: 1, outlines: [0, 0, 1, 1] }]
+}
+
+test "the rounds add up to the order, and each has fewer plies than the last" (
+  quantities: List<Quantity>,
+  max_plies: Plies,
+) {
+  rounds = of(Job(on_table(bars(quantities), 10, 0, max_plies)))
+  for index, quantity in quantities {
+    expect rounds.sum(round => round.plies * round.outlines.count(piece => piece == index))
+      == quantity
+  }
+
+  for i, round in rounds {
+    expect round.plies <= if i == 0 { max_plies } else { rounds[i - 1].plies - 1 }
+    expect not round.outlines.is_empty()
+  }
+}
