@@ -15,7 +15,7 @@ data CuttingLayout {
 CuttingLayout is Json
 
 pub fn text(plan: Plan) -> Text {
-  cuts = plan.nested.placements.map(placement => Cut {
+  cuts = plan.nested[0].layout.placements.map(placement => Cut {
     piece: plan.job.order.pieces[placement.piece].name,
     turn_degrees: placement.pose.turn.degrees,
     is_mirrored: placement.pose.is_mirrored,

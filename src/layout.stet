@@ -1,4 +1,4 @@
-// Where the pieces lie on the cloth, the rules for that, and the check of those rules.
+// Where the pieces lie on one length of cloth, the rules for that, and the check of those rules.
 import ./job { Job }
 import ./mask { Mask }
 import ./pose { Pose }
@@ -30,7 +30,6 @@ pub fn Placement.covers(self, job: Job, x: Int, y: Int) -> Bool {
 
 pub spec fn is_sound(job: Job, layout: Layout) -> Bool {
   are_known(job, layout.placements)
-    and has_ordered_quantities(job, layout.placements)
     and has_allowed_poses(job, layout.placements)
     and is_on_cloth(job, layout)
     and ends_at_a_piece(job, layout)
@@ -40,12 +39,6 @@ pub spec fn is_sound(job: Job, layout: Layout) -> Bool {
 
 spec fn are_known(job: Job, placements: [Placement]) -> Bool {
   every placement in placements { placement.piece < job.masks.size }
-}
-
-spec fn has_ordered_quantities(job: Job, placements: [Placement]) -> Bool {
-  every index, piece in job.order.pieces {
-    placements.count(placement => placement.piece == index) == piece.quantity
-  }
 }
 
 spec fn has_allowed_poses(job: Job, placements: [Placement]) -> Bool {
@@ -135,7 +128,6 @@ pub fn Layout.find_fault(self, job: Job) -> Fault? {
   claim (result is none) == (is_sound(job, self) and is_in_order(@placements))
 
   if @placements.any(placement => placement.piece >= job.masks.size) { return :unknown_piece }
-  if any_wrong_quantity(job, @placements) { return :wrong_quantity }
   if any_wrong_pose(job, @placements) { return :wrong_pose }
   if any_off_cloth(job, self) { return :off_cloth }
   if any_spare_length(job, self) { return :wrong_length }
@@ -143,16 +135,6 @@ pub fn Layout.find_fault(self, job: Job) -> Fault? {
   if any_bare_stretch(job, @placements) { return :bare_stretch }
   if any_overlap(job, @placements) { return :overlap }
   none
-}
-
-fn any_wrong_quantity(job: Job, placements: [Placement]) -> Bool {
-  claim result == not has_ordered_quantities(job, placements)
-
-  for index, piece in job.order.pieces {
-    if placements.count(placement => placement.piece == index) != piece.quantity { return true }
-  }
-
-  false
 }
 
 fn any_wrong_pose(job: Job, placements: [Placement]) -> Bool {

@@ -23,11 +23,8 @@ test "an overlap is found past a piece that lies between the two" {
   expect fault_in(job, [at(0, 0, 0), at(1, 1, 1), at(1, 9, 0)]) is none
 }
 
-test "a missing, extra or unknown piece is a fault" {
+test "an unknown piece is a fault" {
   job = job_of(20, :two_way, [hook(2)])
-  expect fault_in(job, []) == :wrong_quantity
-  expect fault_in(job, [at(0, 0, 0)]) == :wrong_quantity
-  expect fault_in(job, [at(0, 0, 0), at(0, 3, 0), at(0, 6, 0)]) == :wrong_quantity
   expect Layout { placements: [at(1, 0, 0)], length: 3 }.find_fault(job) == :unknown_piece
 }
 

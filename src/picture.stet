@@ -10,8 +10,8 @@ import ./plan { Plan }
 pub fn text(plan: Plan) -> Text {
   width = plan.job.order.cloth.width_mm
   gap = width.ceil_div(12)  // Lettering and spacing go by the cloth's width, to suit any scale.
-  nested = roll(plan.job, plan.nested, "Nested", gap, gap)
-  boxed = roll(plan.job, plan.boxed, "Bounding boxes", width + 2 * gap, gap)
+  nested = roll(plan.job, plan.nested[0].layout, "Nested", gap, gap)
+  boxed = roll(plan.job, plan.boxed[0].layout, "Bounding boxes", width + 2 * gap, gap)
   view = "{-gap} 0 {max(plan.boxed_mm(), width) + 2 * gap} {2 * width + 3 * gap}"
   picture: Html = """
     <svg xmlns="http://www.w3.org/2000/svg" viewBox="{view}" font-family="sans-serif">

@@ -1,15 +1,19 @@
 // Everything that's printed comes from a Plan, and no Plan can be made without its claims.
 import ./boxes
 import ./job { Job }
-import ./layout { Fault, Layout, is_in_order, is_sound }
+import ./layout { Fault }
+import ./lays { Lay, are_sound, cloth_in }
 import ./order { Order }
 import ./search { Effort }
 
-pub type Plan { pub readonly job: Job, pub readonly boxed: Layout, pub readonly nested: Layout }
-  claim is_sound(@job, @boxed)
-  claim is_sound(@job, @nested)
-  claim is_in_order(@boxed.placements) and is_in_order(@nested.placements)
-  claim @nested.length <= @boxed.length
+pub type Plan {
+  pub readonly job: Job,
+  pub readonly boxed: List<Lay>,
+  pub readonly nested: List<Lay>,
+}
+  claim are_sound(@job, @boxed)
+  claim are_sound(@job, @nested)
+  claim cloth_in(@job, @nested) <= cloth_in(@job, @boxed)
 
 pub data BadOldLayout { fault: Fault }
 
@@ -21,35 +25,27 @@ pub fn Plan.new(order: Order, effort: Effort = Effort {}) -> Plan {
   claim if succeeds { result.job.order == order }
 
   job = Job(order)
-  boxed = boxes.pack(job) catch Fault(fault) { fail BadOldLayout { fault } }
-  if boxed.find_fault(job) is some(fault) { fail BadOldLayout { fault } }
+  packed = boxes.pack(job) catch Fault(fault) { fail BadOldLayout { fault } }
+  boxed: List<Lay> = [Lay { plies: 1, layout: packed }]
+  if lays.find_fault(job, boxed) is some(fault) { fail BadOldLayout { fault } }
 
-  found = search.nest(job, effort)
-  if found.find_fault(job) is some(fault) { panic("the nested layout {fault.description}") }
+  found: List<Lay> = [Lay { plies: 1, layout: search.nest(job, effort) }]
+  if lays.find_fault(job, found) is some(fault) { panic("the nested layout {fault.description}") }
 
   // Sliding is greedy, so now and then the old layout is shorter. Then that's the one to cut.
-  nested = if found.length <= boxed.length { found } else { boxed }
+  nested = if lays.cloth_mm(job, found) <= lays.cloth_mm(job, boxed) { found } else { boxed }
   Plan { job, boxed, nested }
 }
 
-// A length that's too short would cut a piece off, and one that's too long would misstate the
-// saving.
-spec fn is_just_enough(job: Job, layout: Layout, length_mm: Int) -> Bool {
-  require is_sound(job, layout)
-
-  (every placement in layout.placements { placement.end(job) * job.order.cell_mm <= length_mm })
-    and (any placement in layout.placements { placement.end(job) * job.order.cell_mm == length_mm })
-}
-
 pub fn Plan.boxed_mm(self) -> Int {
-  claim is_just_enough(@job, @boxed, result)
+  claim result == cloth_in(@job, @boxed)
 
-  @boxed.length * @job.order.cell_mm
+  lays.cloth_mm(@job, @boxed)
 }
 
 pub fn Plan.nested_mm(self) -> Int {
-  claim is_just_enough(@job, @nested, result)
+  claim result == cloth_in(@job, @nested)
   claim result <= @boxed_mm()
 
-  @nested.length * @job.order.cell_mm
+  lays.cloth_mm(@job, @nested)
 }

@@ -4,14 +4,14 @@ import ./outline
 import ./samples { Sample, bar, hook, order_of, piece }
 
 test "the old method leaves a piece's whole box to it" {
-  expect Plan(order_of(20, :two_way, [hook(2)])).boxed.length == 6
-  expect Plan(order_of(40, :two_way, [hook(2)])).boxed.length == 3
+  expect Plan(order_of(20, :two_way, [hook(2)])).boxed[0].layout.length == 6
+  expect Plan(order_of(40, :two_way, [hook(2)])).boxed[0].layout.length == 3
 }
 
 test "the old method turns a piece that's on the crosswise grain" {
   plan = Plan(order_of(50, :one_way, [Piece { ..bar(1, 5), grain: :crosswise }]))
-  expect plan.boxed.placements.map(placement => placement.pose.turn) == [:quarter]
-  expect plan.boxed.length == 1
+  expect plan.boxed[0].layout.placements.map(placement => placement.pose.turn) == [:quarter]
+  expect plan.boxed[0].layout.length == 1
 }
 
 test "a wrong answer from the old module is refused" {
@@ -34,14 +34,14 @@ test "a wrong answer from the old module is refused" {
 
 test "nesting uses the hollows that boxes waste" {
   plan = Plan(order_of(20, :two_way, [hook(4)]))
-  expect (plan.boxed.length, plan.nested.length) == (12, 8)
+  expect (plan.boxed[0].layout.length, plan.nested[0].layout.length) == (12, 8)
 }
 
 test "on one-way cloth, every copy of a crosswise piece has the print the same way up" {
   // These would nest more tightly if one had its peak towards the other end of the roll.
   yoke = piece("yoke", 3, [(0, 0), (20, 0), (10, 10)])
   plan = Plan(order_of(420, :one_way, [Piece { ..yoke, hand: :either, grain: :crosswise }]))
-  for placement in plan.nested.placements {
+  for placement in plan.nested[0].layout.placements {
     corners = outline.on_cloth(plan.job, placement)
     expect corners[2].x - corners[0].x == -100
   }
@@ -52,7 +52,7 @@ test "the old layout is kept where sliding does worse" {
   block = piece("block", 1, [(0, 0), (4, 0), (4, 2), (0, 2)])
   wall = piece("wall", 1, [(0, 0), (2, 0), (2, 3), (0, 3)])
   plan = Plan(order_of(30, :one_way, [block, wall, bar(1, 5)]), Effort { tries: 1 })
-  expect (search.nest(plan.job, Effort { tries: 1 }).length, plan.boxed.length) == (11, 7)
+  expect (search.nest(plan.job, Effort { tries: 1 }).length, plan.boxed[0].layout.length) == (11, 7)
   expect plan.nested == plan.boxed
 }
 
@@ -60,5 +60,5 @@ test "the old layout is kept where sliding does worse" {
 test "every order whose pieces fit gets a plan" (sample: Sample, seed: u64) {
   order = sample.order()
   plan = Plan(order, Effort { tries: 30, seed })
-  expect plan.nested.placements.size == order.pieces.sum(piece => Int(piece.quantity))
+  expect plan.nested[0].layout.placements.size == order.pieces.sum(piece => Int(piece.quantity))
 }

@@ -6,7 +6,10 @@ import ./plan { Plan }
 
 pub fn text(plan: Plan) -> Text {
   var rows: List<List<Text>> = [["#", "Piece", "Along (mm)", "Across (mm)", "Turn", "Mirrored"]]
-  for index, placement in plan.nested.placements { rows.push(row(plan, index + 1, placement)) }
+  for index, placement in plan.nested[0].layout.placements {
+    rows.push(row(plan, index + 1, placement))
+  }
+
   lengths(plan) + "\n" + unicode.format_table(rows, [:right, :left, :right, :right, :right])
 }
 

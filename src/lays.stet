@@ -1,0 +1,80 @@
+// The lays that an order is cut from, the rules for them, and the check of those rules.
+import ./job { Job }
+import ./layout { Fault, Layout, is_in_order, is_sound }
+import ./order { Plies }
+
+// A stack of equal lengths of cloth, and the layout that's cut through them all.
+pub data Lay { plies: Plies, layout: Layout }
+
+// The length of one ply, with its ends.
+pub fn Lay.length_mm(self, job: Job) -> Int {
+  claim result == ply_mm(job, @layout)
+  claim if is_sound(job, @layout) { is_just_enough(job, @layout, result - 2 * job.end_mm()) }
+
+  job.lay_mm(@layout.length)
+}
+
+// A length that's too short would cut a piece off, and one that's too long would misstate the
+// saving.
+spec fn is_just_enough(job: Job, layout: Layout, length_mm: Int) -> Bool {
+  require is_sound(job, layout)
+
+  (every placement in layout.placements { placement.end(job) * job.order.cell_mm <= length_mm })
+    and (any placement in layout.placements { placement.end(job) * job.order.cell_mm == length_mm })
+}
+
+pub fn cloth_mm(job: Job, lays: [Lay]) -> Int {
+  claim result == cloth_in(job, lays)
+
+  lays.sum(lay => lay.plies * lay.length_mm(job))
+}
+
+pub spec fn cloth_in(job: Job, lays: [Lay]) -> Int {
+  lays.sum(lay => lay.plies * ply_mm(job, lay.layout))
+}
+
+pub spec fn ply_mm(job: Job, layout: Layout) -> Int {
+  layout.length * job.order.cell_mm
+    + if job.order.table is some(table) { 2 * table.end_mm } else { 0 }
+}
+
+// The rules.
+
+pub spec fn are_sound(job: Job, lays: [Lay]) -> Bool {
+  (every lay in lays {
+    is_sound(job, lay.layout) and is_in_order(lay.layout.placements)
+  }) and has_ordered_quantities(job, lays)
+}
+
+spec fn has_ordered_quantities(job: Job, lays: [Lay]) -> Bool {
+  every index, piece in job.order.pieces {
+    lays.sum(lay => lay.plies * lay.layout.placements.count(placement => placement.piece == index))
+      == piece.quantity
+  }
+}
+
+// The check.
+
+pub fn find_fault(job: Job, lays: [Lay]) -> Fault? {
+  claim (result is none) == are_sound(job, lays)
+
+  if any_wrong_quantity(job, lays) { return :wrong_quantity }
+  for lay in lays {
+    if lay.layout.find_fault(job) is some(fault) { return fault }
+  }
+
+  none
+}
+
+fn any_wrong_quantity(job: Job, lays: [Lay]) -> Bool {
+  claim result == not has_ordered_quantities(job, lays)
+
+  for index, piece in job.order.pieces {
+    cut = lays.sum(
+      lay => lay.plies * lay.layout.placements.count(placement => placement.piece == index)
+    )
+    if cut != piece.quantity { return true }
+  }
+
+  false
+}
