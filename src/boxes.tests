@@ -53,7 +53,7 @@ fn expect_plain_packing(order: Order) {
   }
 
   fitting = Job(order)
-  boxes = pack(fitting).placements.map(at => {
+  boxes = pack(fitting, fitting.copies()).placements.map(at => {
     mask = fitting.masks[at.piece]
     (Int(at.x), Int(at.y), Int(mask.along(at.pose)), Int(mask.across(at.pose)))
   })

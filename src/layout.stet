@@ -118,6 +118,7 @@ pub table Fault  | description: Str {
   wrong_quantity | "has a piece in the wrong quantity"
   wrong_pose     | "mirrors or turns a piece in a way that isn't allowed"
   off_cloth      | "has a piece that's off the cloth"
+  off_table      | "doesn't fit the table"
   wrong_length   | "doesn't end where its last piece does"
   out_of_order   | "doesn't list its pieces in order along the roll"
   bare_stretch   | "leaves a stretch of the roll bare"

@@ -41,9 +41,19 @@ pub spec fn ply_mm(job: Job, layout: Layout) -> Int {
 // The rules.
 
 pub spec fn are_sound(job: Job, lays: [Lay]) -> Bool {
-  (every lay in lays {
-    is_sound(job, lay.layout) and is_in_order(lay.layout.placements)
-  }) and has_ordered_quantities(job, lays)
+  has_ordered_quantities(job, lays)
+    and fit_the_table(job, lays)
+    and (every lay in lays {
+      is_sound(job, lay.layout) and is_in_order(lay.layout.placements)
+    })
+}
+
+// Without a table, everything is cut from one length of cloth.
+spec fn fit_the_table(job: Job, lays: [Lay]) -> Bool {
+  table = job.order.table else return lays.size == 1 and lays[0].plies == 1
+  every lay in lays {
+    ply_mm(job, lay.layout) <= table.length_mm and lay.plies <= table.max_plies
+  }
 }
 
 spec fn has_ordered_quantities(job: Job, lays: [Lay]) -> Bool {
@@ -59,6 +69,7 @@ pub fn find_fault(job: Job, lays: [Lay]) -> Fault? {
   claim (result is none) == are_sound(job, lays)
 
   if any_wrong_quantity(job, lays) { return :wrong_quantity }
+  if any_off_table(job, lays) { return :off_table }
   for lay in lays {
     if lay.layout.find_fault(job) is some(fault) { return fault }
   }
@@ -77,4 +88,11 @@ fn any_wrong_quantity(job: Job, lays: [Lay]) -> Bool {
   }
 
   false
+}
+
+fn any_off_table(job: Job, lays: [Lay]) -> Bool {
+  claim result == not fit_the_table(job, lays)
+
+  table = job.order.table else return lays.size != 1 or lays[0].plies != 1
+  lays.any(lay => lay.length_mm(job) > table.length_mm or lay.plies > table.max_plies)
 }

@@ -4,6 +4,7 @@ import ./job { Job }
 import ./layout { Fault }
 import ./lays { Lay, are_sound, cloth_in }
 import ./order { Order }
+import ./rounds
 import ./search { Effort }
 
 pub type Plan {
@@ -25,16 +26,30 @@ pub fn Plan.new(order: Order, effort: Effort = Effort {}) -> Plan {
   claim if succeeds { result.job.order == order }
 
   job = Job(order)
-  packed = boxes.pack(job) catch Fault(fault) { fail BadOldLayout { fault } }
-  boxed: List<Lay> = [Lay { plies: 1, layout: packed }]
+  all_rounds = rounds.of(job)
+  packed = all_rounds.map(round => boxes.lays_for(job, round)) catch Fault(fault) {
+    fail BadOldLayout { fault }
+  }
+
+  boxed = in_cutting_order(packed)
   if lays.find_fault(job, boxed) is some(fault) { fail BadOldLayout { fault } }
 
-  found: List<Lay> = [Lay { plies: 1, layout: search.nest(job, effort) }]
-  if lays.find_fault(job, found) is some(fault) { panic("the nested layout {fault.description}") }
-
-  // Sliding is greedy, so now and then the old layout is shorter. Then that's the one to cut.
-  nested = if lays.cloth_mm(job, found) <= lays.cloth_mm(job, boxed) { found } else { boxed }
+  nested = in_cutting_order(best_of_each(job, search.nest(job, all_rounds, effort), packed))
+  if lays.find_fault(job, nested) is some(fault) { panic("the nested layout {fault.description}") }
   Plan { job, boxed, nested }
+}
+
+// Sliding is greedy, so now and then a round's old lays are better. Then those are the ones to cut.
+fn best_of_each(job: Job, found: [List<Lay>], packed: [List<Lay>]) -> List<List<Lay>> {
+  List.filled_by(packed.size, i => {
+    if cost(job, found[i]) <= cost(job, packed[i]) { found[i] } else { packed[i] }
+  })
+}
+
+fn cost(job: Job, round: [Lay]) -> (Int, Int) { (lays.cloth_mm(job, round), round.size) }
+
+fn in_cutting_order(by_round: [List<Lay>]) -> List<Lay> {
+  by_round.flat_map(round => round).sorted_by(lay => (-lay.plies, -lay.layout.length))
 }
 
 pub fn Plan.boxed_mm(self) -> Int {

@@ -1,7 +1,7 @@
 import ./legacy { Legacy, Spot }
 import ./order { Piece }
 import ./outline
-import ./samples { Sample, bar, hook, order_of, piece }
+import ./samples { Sample, SmallTable, bar, hook, on_table, order_of, piece }
 
 test "the old method leaves a piece's whole box to it" {
   expect Plan(order_of(20, :two_way, [hook(2)])).boxed[0].layout.length == 6
@@ -24,7 +24,8 @@ test "a wrong answer from the old module is refused" {
   )
 
   Legacy.pack_boxes.answer_next([Spot { x: 0, y: 0, is_turned: false }, second])
-  _ = Plan(order_of(20, :two_way, [hook(2)])) catch BadOldLayout(e) {
+  order = order_of(20, :two_way, [hook(2)])
+  _ = Plan(each(order, on_table(order, 30))) catch BadOldLayout(e) {
     expect e.fault == fault
     return
   }
@@ -52,7 +53,8 @@ test "the old layout is kept where sliding does worse" {
   block = piece("block", 1, [(0, 0), (4, 0), (4, 2), (0, 2)])
   wall = piece("wall", 1, [(0, 0), (2, 0), (2, 3), (0, 3)])
   plan = Plan(order_of(30, :one_way, [block, wall, bar(1, 5)]), Effort { tries: 1 })
-  expect (search.nest(plan.job, Effort { tries: 1 }).length, plan.boxed[0].layout.length) == (11, 7)
+  found = search.nest(plan.job, rounds.of(plan.job), Effort { tries: 1 })[0]
+  expect (found[0].layout.length, plan.boxed[0].layout.length) == (11, 7)
   expect plan.nested == plan.boxed
 }
 
@@ -61,4 +63,30 @@ test "every order whose pieces fit gets a plan" (sample: Sample, seed: u64) {
   order = sample.order()
   plan = Plan(order, Effort { tries: 30, seed })
   expect plan.nested[0].layout.placements.size == order.pieces.sum(piece => Int(piece.quantity))
+}
+
+test "every order whose pieces fit its table gets a plan" (
+  sample: Sample,
+  table: SmallTable,
+  seed: u64,
+) {
+  order = sample.order_on(table)
+  plan = Plan(order, Effort { tries: 30, seed })
+  expect plan.nested.sum(lay => lay.plies * lay.layout.placements.size)
+    == order.pieces.sum(piece => Int(piece.quantity))
+}
+
+test "a box that the old module leaves too long for the table is refused" {
+  Legacy.pack_boxes.answer_next([Spot { x: 0, y: 0, is_turned: false }])
+  order = on_table(order_of(30, :one_way, [Piece { ..hook(1), grain: :free }]), 20)
+  expect Plan(order) fails BadOldLayout { fault: :off_table }
+}
+
+test "the old lays are kept where sliding needs more lays for the same cloth" {
+  // By area the two blocks come first, and leave no room in their lay for a frame.
+  block = piece("block", 2, [(0, 0), (4, 0), (4, 3), (0, 3)])
+  frame = piece("frame", 2, [(0, 0), (6, 0), (6, 3), (5, 3), (5, 1), (1, 1), (1, 3), (0, 3)])
+  plan = Plan(on_table(order_of(30, :one_way, [block, frame]), 100), Effort { tries: 1 })
+  found = search.nest(plan.job, rounds.of(plan.job), Effort { tries: 1 })[0]
+  expect (cost(plan.job, found), cost(plan.job, plan.nested)) == ((200, 3), (200, 2))
 }

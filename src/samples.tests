@@ -81,6 +81,16 @@ pub fn Sample.order(self) -> Order {
   }
 }
 
+pub type SmallRoom = Int where 44 <= it <= 160
+pub type FewPlies = Int where 1 <= it <= 3
+
+pub data SmallTable { room_mm: SmallRoom, end_mm: SmallMargin, max_plies: FewPlies }
+
+// Every piece fits the table in any pose.
+pub fn Sample.order_on(self, table: SmallTable) -> Order {
+  on_table(@order(), table.room_mm + 2 * table.end_mm, table.end_mm, table.max_plies)
+}
+
 // Coordinates, cells and margins each cover their whole range, but in proportion to one another, so
 // that the mask stays within 60 cells each way. The outline may cross itself.
 pub fn random_pattern(edit rng: random.Rng) -> Pattern {

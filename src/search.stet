@@ -4,6 +4,8 @@ import parallel
 import random
 import ./job { Job }
 import ./layout { Layout }
+import ./lays { Lay }
+import ./rounds { Round }
 import ./shape { Shape }
 import ./slide { Outcome, Step }
 
@@ -19,34 +21,55 @@ fn usual_tries(piece_count: Size) -> Tries { (60_000 / piece_count).clamp(4, 200
 
 type Attempt { steps: List<Step>, outcome: Outcome }
 
-fn Attempt.cost(self) -> (Int, Int) { (@outcome.length, @outcome.reach) }
+// The cloth in one ply of every lay comes first, and then the number of lays.
+fn Attempt.cost(self, job: Job) -> (Int, Int, Int) {
+  count = @outcome.lays.size
+  (@outcome.length * job.order.cell_mm + count * 2 * job.end_mm(), count, @outcome.reach)
+}
 
-// Tries a few sorted orders, and then small changes to the best so far.
-pub fn nest(job: Job, effort: Effort) -> Layout {
-  tries = effort.tries else usual_tries(job.copies().size)
+// Returns each round's lays.
+pub fn nest(job: Job, rounds: [Round], effort: Effort) -> List<List<Lay>> {
+  tries = effort.tries else usual_tries(rounds.sum(round => round.outlines.size))
   shapes = List.filled_by(job.masks.size, piece => shape.all_of(job, piece))
-  starts = sorted_orders(job, shapes)
-  var best = best_of(shapes, job.width(), starts.first_items(tries)), rng = random.new(effort.seed)
+  rounds.map(round => {
+    outcome = best_outcome(job, shapes, round.outlines, tries, effort.seed)
+    outcome.lays.map(placements => Lay { plies: round.plies, layout: Layout.of(job, placements) })
+  })
+}
+
+// Tries a few sorted orders, and then small changes to the best so far. Each round starts from the
+// seed, or more tries in one would change the next, perhaps for the worse.
+fn best_outcome(
+  job: Job,
+  shapes: [List<Shape>],
+  outlines: [Size],
+  tries: Tries,
+  seed: u64,
+) -> Outcome {
+  starts = sorted_orders(outlines, shapes)
+  var best = best_of(job, shapes, starts.first_items(tries)), rng = random.new(seed)
   for done in starts.size..tries by batch_size {
     var orders = List<List<Step>>()
     for _ in 0..min(batch_size, tries - done) { orders.push(varied(best.steps, shapes, edit rng)) }
 
     // Taking ties lets the search drift to orders that can be improved.
-    challenger = best_of(shapes, job.width(), orders)
-    if challenger.cost() <= best.cost() { best = challenger }
+    challenger = best_of(job, shapes, orders)
+    if challenger.cost(job) <= best.cost(job) { best = challenger }
   }
 
-  Layout.of(job, best.outcome.placements)
+  best.outcome
 }
 
-fn best_of(shapes: [List<Shape>], width: Size, orders: [List<Step>]) -> Attempt {
-  attempts =
-    parallel.map(orders, steps => Attempt { steps, outcome: slide.lay_out(shapes, width, steps) })
-  attempts.min_by(attempt => attempt.cost()) else panic("there's always an order to try")
+fn best_of(job: Job, shapes: [List<Shape>], orders: [List<Step>]) -> Attempt {
+  attempts = parallel.map(orders, steps => {
+    Attempt { steps, outcome: slide.lay_out(shapes, job.width(), job.room(), steps) }
+  })
+
+  attempts.min_by(attempt => attempt.cost(job)) else panic("there's always an order to try")
 }
 
 // Large pieces go first, so that small ones can fill the gaps. There are several ways to be large.
-fn sorted_orders(job: Job, shapes: [List<Shape>]) -> List<List<Step>> {
+fn sorted_orders(outlines: [Size], shapes: [List<Shape>]) -> List<List<Step>> {
   measures = [
     shapes.map(own => own[0].area()),
     shapes.map(own => Int(own[0].along)),
@@ -54,7 +77,7 @@ fn sorted_orders(job: Job, shapes: [List<Shape>]) -> List<List<Step>> {
     shapes.map(own => own[0].along * own[0].across),
   ]
 
-  measures.map(sizes => job.copies().sorted_by(piece => -sizes[piece]).map(piece => Step { piece }))
+  measures.map(sizes => outlines.sorted_by(piece => -sizes[piece]).map(piece => Step { piece }))
 }
 
 // Swaps two steps, moves one, or changes the shape that one asks for.

@@ -37,13 +37,14 @@ pub fn Shape.new(mask: Mask, pose: Pose) -> Shape {
 
 pub fn Shape.area(self) -> Int { @runs.sum(run => Int(run.length)) }
 
-// The different shapes that a piece may take and that fit across the cloth. Of two poses that give
-// the same cells, the first is kept, so a symmetrical piece isn't mirrored for nothing.
+// The different shapes that a piece may take and that fit the cloth and the table. Of two poses
+// that give the same cells, the first is kept, so a symmetrical piece isn't mirrored for nothing.
 pub fn all_of(job: Job, piece: Size) -> List<Shape> {
+  mask = job.masks[piece]
   var shapes = List<Shape>()
   for pose in job.allowed_poses(piece) {
-    if job.masks[piece].across(pose) > job.width() { continue }
-    shape = Shape(job.masks[piece], pose)
+    if mask.across(pose) > job.width() or mask.along(pose) > job.room() { continue }
+    shape = Shape(mask, pose)
     if not shapes.any(other => other.runs == shape.runs) { shapes.push(shape) }
   }
 

@@ -1,5 +1,6 @@
 // Lays pieces on the cloth one at a time, each at the first place along the roll where its mask
 // fits. That may be in the hollow of an earlier piece, or in a gap that's closed on all sides.
+// The lays are put end to end on one set of lanes, with `room` cells for each.
 import ./lane { Lane }
 import ./layout { Placement }
 import ./shape { Shape }
@@ -9,8 +10,8 @@ import ./shape { Shape }
 pub data Step { piece: Size, shape: Size? = none }
 
 pub data Outcome {
-  placements: List<Placement>,
-  length: Int,
+  lays: List<List<Placement>>,  // each measured from its own start
+  length: Int,                  // the sum of the lays' lengths
   // The sum of the lanes' ends. Of two layouts of one length, the one with less is nearer to
   // shrinking.
   reach: Int,
@@ -18,39 +19,62 @@ pub data Outcome {
 
 type Fit { shape: Size, x: Int, y: Int, centre: Int }
 
-// shapes[piece] lists that piece's shapes, which all fit in the width.
-pub fn lay_out(shapes: [List<Shape>], width: Size, steps: [Step]) -> Outcome {
+// shapes[piece] lists that piece's shapes, which all fit in the width and the room.
+pub fn lay_out(shapes: [List<Shape>], width: Size, room: Int, steps: [Step]) -> Outcome {
   var lanes = List.filled_by(width, _ => Lane())
 
   // For each piece, shape and y, an x before which it's known not to fit. The cloth only fills up,
   // so the next copy can start from there, and no shape passes over the roll more than once.
-  var resume = shapes.map(own => own.map(shape => List.filled(width - shape.across + 1, 0)))
+  var resume = List.filled(shapes.size, List<List<Int>>())
 
-  var placements = List<Placement>(), length = 0
+  var lays = List<List<Placement>>(), lengths = List<Int>()
   for step in steps {
-    fit = best_fit(lanes, shapes[step.piece], step.shape, edit resume[step.piece])
-    shape = shapes[step.piece][fit.shape]
+    own = shapes[step.piece]
+    edit known = resume[step.piece]
+    if known.is_empty() {
+      known = own.map(shape => List.filled(width - shape.across + 1, 0))
+    }
+
+    fit = best_fit(lanes, room, own, step.shape, edit known)
+    shape = own[fit.shape]
     for run in shape.runs { lanes[fit.y + run.row].occupy(fit.x + run.start, run.length) }
-    placements.push(Placement { piece: step.piece, pose: shape.pose, x: fit.x, y: fit.y })
-    length = max(length, fit.x + shape.along)
+
+    (lay, x) = (fit.x / room, fit.x % room)
+    if lay == lays.size {
+      lays.push([])
+      lengths.push(0)
+    }
+
+    lays[lay].push(Placement { piece: step.piece, pose: shape.pose, x, y: fit.y })
+    lengths[lay] = max(lengths[lay], x + shape.along)
   }
 
-  Outcome { placements, length, reach: lanes.sum(lane => lane.end()) }
+  Outcome { lays, length: lengths.sum(), reach: lanes.sum(lane => lane.end()) }
 }
 
 // The fit whose centre is furthest back. A tie goes to the earlier shape, and then to the lower y.
-fn best_fit(lanes: [Lane], shapes: [Shape], only: Size?, edit resume: [List<Int>]) -> Fit {
+fn best_fit(
+  lanes: [Lane],
+  room: Int,
+  shapes: [Shape],
+  only: Size?,
+  edit resume: [List<Int>],
+) -> Fit {
   var best: Fit? = none
   for index, shape in shapes {
     if only is some(chosen) and chosen != index { continue }
     for y, edit x in resume[index] {
       limit = if best is some(fit) { fit.centre - shape.centre } else { Int.max_value() }
       x = slide(lanes[y..], shape, x, limit)
+      while x < limit and x % room + shape.along > room {
+        x = slide(lanes[y..], shape, x.round_up(room), limit)
+      }
+
       if x < limit { best = Fit { shape: index, x, y, centre: x + shape.centre } }
     }
   }
 
-  best else panic("every piece fits across the cloth, and the roll has no end")
+  best else panic("every piece fits in an empty lay, and the roll has no end")
 }
 
 // Moves the shape forward from `from` until it fits, or is at or past the limit, and returns its x.

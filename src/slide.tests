@@ -2,15 +2,15 @@ import random
 import ./job { Job }
 import ./order { Piece }
 import ./pose { Pose }
-import ./samples { Sample, bar, hook, job_of, piece }
+import ./samples { Sample, SmallTable, bar, hook, job_of, on_table, order_of, piece }
 
 fn laid(job: Job, pieces: [Size]) -> Outcome {
   shapes = List.filled_by(job.masks.size, piece => shape.all_of(job, piece))
-  lay_out(shapes, job.width(), pieces.map(piece => Step { piece }))
+  lay_out(shapes, job.width(), job.room(), pieces.map(piece => Step { piece }))
 }
 
 fn places(outcome: Outcome) -> List<(Int, Int, Int)> {
-  outcome.placements.map(p => (Int(p.x), Int(p.y), p.pose.turn.degrees))
+  outcome.lays.flat_map(lay => lay).map(p => (Int(p.x), Int(p.y), p.pose.turn.degrees))
 }
 
 test "a piece turns into another's hollow, unless the cloth is one-way" {
@@ -27,12 +27,25 @@ test "a piece goes into a gap that's closed on all sides" {
 
 test "a step can name its shape" {
   job = job_of(20, :two_way, [hook(1)])
-  expect places(lay_out([shape.all_of(job, 0)], 2, [Step { piece: 0, shape: 1 }])) == [(0, 0, 180)]
+  expect places(lay_out([shape.all_of(job, 0)], 2, 3, [Step { piece: 0, shape: 1 }]))
+    == [(0, 0, 180)]
 }
 
 test "poses that give the same cells, or don't fit across, aren't tried" {
   job = job_of(each(10, 20), :two_way, [Piece { ..bar(1, 3), hand: :either, grain: :free }])
   expect shape.all_of(job, 0).map(shape => shape.pose) == [Pose { is_mirrored: false, turn: :zero }]
+}
+
+test "a piece that doesn't fit a lay starts another, and a later one goes back" {
+  outcome = laid(Job(on_table(order_of(20, :one_way, [hook(2), bar(1, 4)]), 50)), [0, 0, 1])
+  expect outcome.lays.map(lay => lay.size) == [2, 1]
+  expect places(outcome) == [(0, 0, 0), (1, 1, 0), (0, 0, 0)]
+  expect outcome.length == 8
+}
+
+test "poses that are too long for the table aren't tried" {
+  job = Job(on_table(order_of(30, :two_way, [Piece { ..bar(1, 3), grain: :free }]), 29))
+  expect shape.all_of(job, 0).map(shape => shape.pose.turn) == [:quarter]
 }
 
 fn cells_of(job: Job, placement: Placement) -> List<(Int, Int)> {
@@ -48,30 +61,41 @@ fn cells_of(job: Job, placement: Placement) -> List<(Int, Int)> {
 }
 
 // The plain version tries every pose at every cell, and keeps the first with the least mean x.
-fn plainly_laid(job: Job, pieces: [Size]) -> List<Placement> {
-  var taken = Set<(Int, Int)>(), placements = List<Placement>()
-  for piece in pieces {
-    var fits = List<(Int, Placement)>()
-    for pose in job.allowed_poses(piece) {
-      cells = cells_of(job, Placement { piece, pose, x: 0, y: 0 })
-      for y in 0..=job.width() - job.masks[piece].across(pose) {
-        var x = 0
-        while cells.any(cell => taken.has((cell.0 + x, cell.1 + y))) { x += 1 }
-        fits.push((x + cells.sum(cell => cell.0) / cells.size, Placement { piece, pose, x, y }))
-      }
+fn plain_fit(job: Job, lay: [Placement], piece: Size) -> Placement? {
+  taken = Set.of(lay.flat_map(placement => cells_of(job, placement)))
+  var fits = List<(Int, Placement)>()
+  for pose in job.allowed_poses(piece) {
+    cells = cells_of(job, Placement { piece, pose, x: 0, y: 0 })
+    for y in 0..=job.width() - job.masks[piece].across(pose) {
+      var x = 0
+      while cells.any(cell => taken.has((cell.0 + x, cell.1 + y))) { x += 1 }
+      if x + job.masks[piece].along(pose) > job.room() { continue }
+      fits.push((x + cells.sum(cell => cell.0) / cells.size, Placement { piece, pose, x, y }))
     }
-
-    (_, best) = fits.min_by(fit => fit.0) else panic("a sample's pieces fit")
-    taken.extend(cells_of(job, best))
-    placements.push(best)
   }
 
-  placements
+  fits.min_by(fit => fit.0).map(fit => fit.1)
 }
 
-test "sliding finds the same places as trying every cell" (sample: Sample, seed: u64) {
-  job = Job(sample.order())
-  var pieces = job.copies(), rng = random.new(seed)
-  rng.shuffle(edit pieces)
-  expect laid(job, pieces).placements == plainly_laid(job, pieces)
+fn plainly_laid(job: Job, pieces: [Size]) -> List<List<Placement>> {
+  var lays = List<List<Placement>>()
+  for piece in pieces {
+    at = lays.find_where(lay => plain_fit(job, lay, piece) is not none) else lays.size
+    if at == lays.size { lays.push([]) }
+    lays[at].push(plain_fit(job, lays[at], piece) else panic("a sample's pieces fit"))
+  }
+
+  lays
+}
+
+test "sliding finds the same places as trying every cell" (
+  sample: Sample,
+  table: SmallTable,
+  seed: u64,
+) {
+  for job in [Job(sample.order()), Job(sample.order_on(table))] {
+    var pieces = job.copies(), rng = random.new(seed)
+    rng.shuffle(edit pieces)
+    expect laid(job, pieces).lays == plainly_laid(job, pieces)
+  }
 }
