@@ -1,33 +1,50 @@
 // The plan as JSON, for a cutting machine or another program. All lengths are in millimetres.
 import json { Json }
+import ./job { Job }
+import ./lays { Lay }
 import ./outline
 import ./plan { Plan }
 
 data Cut { piece: Text, turn_degrees: Int, is_mirrored: Bool, outline: List<(Int, Int)> }
 
+data CuttingLay { length_mm: Int, plies: Int, cuts: List<Cut> }
+
+// It has `lays` if the order has a table, and otherwise `cuts`.
 data CuttingLayout {
   cloth_width_mm: Int,
   bounding_box_length_mm: Int,
   nested_length_mm: Int,
-  cuts: List<Cut>,
+  cuts: List<Cut>? = none,
+  lays: List<CuttingLay>? = none,
 }
 
 CuttingLayout is Json
 
 pub fn text(plan: Plan) -> Text {
-  cuts = plan.nested[0].layout.placements.map(placement => Cut {
-    piece: plan.job.order.pieces[placement.piece].name,
-    turn_degrees: placement.pose.turn.degrees,
-    is_mirrored: placement.pose.is_mirrored,
-    outline: outline.on_cloth(plan.job, placement).map(corner => (corner.x, corner.y)),
-  })
-
-  layout = CuttingLayout {
+  var layout = CuttingLayout {
     cloth_width_mm: plan.job.order.cloth.width_mm,
     bounding_box_length_mm: plan.boxed_mm(),
     nested_length_mm: plan.nested_mm(),
-    cuts,
+  }
+
+  if plan.job.order.table is none {
+    layout.cuts = cuts_in(plan.job, plan.nested[0])
+  } else {
+    layout.lays = plan.nested.map(lay => CuttingLay {
+      length_mm: lay.length_mm(plan.job),
+      plies: lay.plies,
+      cuts: cuts_in(plan.job, lay),
+    })
   }
 
   json.encode(layout) + "\n"
+}
+
+fn cuts_in(job: Job, lay: Lay) -> List<Cut> {
+  lay.layout.placements.map(placement => Cut {
+    piece: job.order.pieces[placement.piece].name,
+    turn_degrees: placement.pose.turn.degrees,
+    is_mirrored: placement.pose.is_mirrored,
+    outline: outline.on_cloth(job, placement).map(corner => (corner.x, corner.y)),
+  })
 }

@@ -147,3 +147,214 @@ test "a damaged order is either planned or refused" (position: u16, new_byte: u8
     return
   }
 }
+
+test "pieces are nested in a lay that just fits the table" with scenarios {
+  input = """
+    \{"cloth": \{"width_mm": 100, "direction": "two_way"}, "margin_mm": 0,
+     "table": \{"length_mm": 340, "end_mm": 20, "max_plies": 4}, "pieces": [
+      \{"name": "step", "quantity": 8, "hand": "left_only", "grain": "lengthwise",
+       "outline": [[0, 0], [200, 0], [200, 50], [100, 50], [100, 100], [0, 100]]}]}
+    """
+
+  stdout = """
+    Bounding boxes  1920 mm
+    Nested          1360 mm
+    Saved            560 mm  (29.1%)
+
+    Lay 1: 340 mm, 4 plies
+    #  Piece  Along (mm)  Across (mm)  Turn  Mirrored
+    1  step       20-220        0-100     0  no
+    2  step      120-320        0-100   180  no
+
+    """
+
+  with_tool(() => {
+    expect run_command("-", input: input) == CommandResult { stdout }
+  })
+}
+
+test "a lay is whole cells and its two ends, and positions are from the cut end" with scenarios {
+  input = """
+    \{"cloth": \{"width_mm": 100, "direction": "one_way"}, "margin_mm": 3,
+     "table": \{"length_mm": 323, "end_mm": 12, "max_plies": 1}, "pieces": [
+      \{"name": "cuff", "quantity": 3, "hand": "left_only", "grain": "lengthwise",
+       "outline": [[0, 0], [94, 0], [94, 94], [0, 94]]}]}
+    """
+
+  stdout = """
+    Bounding boxes  348 mm
+    Nested          348 mm
+    Saved             0 mm  (0.0%)
+
+    Lay 1: 224 mm, 1 ply
+    #  Piece  Along (mm)  Across (mm)  Turn  Mirrored
+    1  cuff       15-109         3-97     0  no
+    2  cuff      115-209         3-97     0  no
+
+    Lay 2: 124 mm, 1 ply
+    #  Piece  Along (mm)  Across (mm)  Turn  Mirrored
+    1  cuff       15-109         3-97     0  no
+
+    """
+
+  with_tool(() => {
+    expect run_command("-", input: input) == CommandResult { stdout }
+  })
+}
+
+test "lays go by most plies and then by length, each with its own list" with scenarios {
+  input = """
+    \{"cloth": \{"width_mm": 100, "direction": "one_way"}, "margin_mm": 0,
+     "table": \{"length_mm": 220, "end_mm": 10, "max_plies": 8}, "pieces": [
+      \{"name": "front", "quantity": 10, "hand": "left_only", "grain": "lengthwise",
+       "outline": [[0, 0], [150, 0], [150, 100], [0, 100]]},
+      \{"name": "back", "quantity": 10, "hand": "right_only", "grain": "lengthwise",
+       "outline": [[0, 0], [200, 0], [200, 100], [0, 100]]},
+      \{"name": "neck facing", "quantity": 1, "hand": "left_only", "grain": "lengthwise",
+       "outline": [[0, 0], [120, 0], [120, 100], [0, 100]]}]}
+    """
+
+  stdout = """
+    Bounding boxes  4040 mm
+    Nested          4040 mm
+    Saved              0 mm  (0.0%)
+
+    Lay 1: 220 mm, 8 plies
+    #  Piece  Along (mm)  Across (mm)  Turn  Mirrored
+    1  back       10-210        0-100     0  no
+
+    Lay 2: 170 mm, 8 plies
+    #  Piece  Along (mm)  Across (mm)  Turn  Mirrored
+    1  front      10-160        0-100     0  no
+
+    Lay 3: 220 mm, 2 plies
+    #  Piece  Along (mm)  Across (mm)  Turn  Mirrored
+    1  back       10-210        0-100     0  no
+
+    Lay 4: 170 mm, 2 plies
+    #  Piece  Along (mm)  Across (mm)  Turn  Mirrored
+    1  front      10-160        0-100     0  no
+
+    Lay 5: 140 mm, 1 ply
+    #  Piece        Along (mm)  Across (mm)  Turn  Mirrored
+    1  neck facing      10-130        0-100     0  no
+
+    """
+
+  with_tool(() => {
+    expect run_command("-", input: input) == CommandResult { stdout }
+  })
+}
+
+test "a round draws a piece as often as its plies go into what's owed" with scenarios {
+  input = """
+    \{"cloth": \{"width_mm": 100, "direction": "one_way"}, "margin_mm": 0,
+     "table": \{"length_mm": 200, "end_mm": 0, "max_plies": 50}, "pieces": [
+      \{"name": "cuff", "quantity": 11, "hand": "left_only", "grain": "lengthwise",
+       "outline": [[0, 0], [100, 0], [100, 100], [0, 100]]},
+      \{"name": "yoke", "quantity": 4, "hand": "left_only", "grain": "lengthwise",
+       "outline": [[0, 0], [150, 0], [150, 100], [0, 100]]}]}
+    """
+
+  stdout = """
+    Bounding boxes  1700 mm
+    Nested          1700 mm
+    Saved              0 mm  (0.0%)
+
+    Lay 1: 200 mm, 4 plies
+    #  Piece  Along (mm)  Across (mm)  Turn  Mirrored
+    1  cuff        0-100        0-100     0  no
+    2  cuff      100-200        0-100     0  no
+
+    Lay 2: 150 mm, 4 plies
+    #  Piece  Along (mm)  Across (mm)  Turn  Mirrored
+    1  yoke        0-150        0-100     0  no
+
+    Lay 3: 100 mm, 3 plies
+    #  Piece  Along (mm)  Across (mm)  Turn  Mirrored
+    1  cuff        0-100        0-100     0  no
+
+    """
+
+  with_tool(() => {
+    expect run_command("-", input: input) == CommandResult { stdout }
+  })
+}
+
+test "with a table, JSON has lays in place of cuts" with scenarios {
+  input = """
+    \{"cloth": \{"width_mm": 100, "direction": "one_way"}, "margin_mm": 3,
+     "table": \{"length_mm": 1000, "end_mm": 25, "max_plies": 3}, "pieces": [
+      \{"name": "cuff", "quantity": 7, "hand": "left_only", "grain": "lengthwise",
+       "outline": [[0, 0], [94, 0], [94, 94], [0, 94]]}]}
+    """
+
+  stdout = `{"cloth_width_mm":100,"bounding_box_length_mm":900,"nested_length_mm":900,"lays":[`
+    + `{"length_mm":250,"plies":3,"cuts":[`
+    + `{"piece":"cuff","turn_degrees":0,"is_mirrored":false,`
+    + `"outline":[[28,3],[122,3],[122,97],[28,97]]},`
+    + `{"piece":"cuff","turn_degrees":0,"is_mirrored":false,`
+    + `"outline":[[128,3],[222,3],[222,97],[128,97]]}]},`
+    + `{"length_mm":150,"plies":1,"cuts":[`
+    + `{"piece":"cuff","turn_degrees":0,"is_mirrored":false,`
+    + `"outline":[[28,3],[122,3],[122,97],[28,97]]}]}]}`
+    + "\n"
+
+  with_tool(() => {
+    expect run_command("- --format json", input: input) == CommandResult { stdout }
+  })
+}
+
+test "a crosswise piece fits the table once it's turned" with scenarios {
+  input = """
+    \{"cloth": \{"width_mm": 300, "direction": "one_way"}, "margin_mm": 0,
+     "table": \{"length_mm": 140, "end_mm": 20, "max_plies": 8}, "pieces": [
+      \{"name": "band", "quantity": 2, "hand": "left_only", "grain": "crosswise",
+       "outline": [[0, 0], [300, 0], [300, 100], [0, 100]]}]}
+    """
+
+  stdout = """
+    Bounding boxes  280 mm
+    Nested          280 mm
+    Saved             0 mm  (0.0%)
+
+    Lay 1: 140 mm, 2 plies
+    #  Piece  Along (mm)  Across (mm)  Turn  Mirrored
+    1  band       20-120        0-300    90  no
+
+    """
+
+  with_tool(() => {
+    expect run_command("-", input: input) == CommandResult { stdout }
+  })
+}
+
+test "a piece that fits the table only where it's too wide is refused" with scenarios {
+  input = """
+    \{"cloth": \{"width_mm": 200, "direction": "two_way"}, "margin_mm": 0,
+     "table": \{"length_mm": 339, "end_mm": 20, "max_plies": 8}, "pieces": [
+      \{"name": "bag", "quantity": 1, "hand": "either", "grain": "free",
+       "outline": [[0, 0], [300, 0], [300, 100], [0, 100]]}]}
+    """
+
+  message = `"bag" needs a lay of 340 mm with its margins and the ends, and the table is 339 mm`
+  with_tool(() => {
+    expect run_command("-", input: input)
+      == CommandResult { exit_code: 1, stderr: "nest: {message}\n" }
+  })
+}
+
+test "a table of no plies is a bad order" with scenarios {
+  input = """
+    \{"cloth": \{"width_mm": 100, "direction": "one_way"}, "margin_mm": 0,
+     "table": \{"length_mm": 1000, "end_mm": 20, "max_plies": 0}, "pieces": [
+      \{"name": "cuff", "quantity": 1, "hand": "left_only", "grain": "lengthwise",
+       "outline": [[0, 0], [100, 0], [100, 100], [0, 100]]}]}
+    """
+
+  message = `"table.max_plies": must be 1 to 500`
+  with_tool(() => {
+    expect run_command("-", input: input)
+      == CommandResult { exit_code: 1, stderr: "nest: {message}\n" }
+  })
+}

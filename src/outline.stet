@@ -2,10 +2,11 @@
 import ./geometry { Point }
 import ./job { Job }
 import ./layout { Layout, Placement, a_cell_is_cut_once_and_from_real_cloth, is_sound }
+import ./lays { ply_mm }
 import ./pattern { FinePoint, Square, is_within, needs }
 import ./pose { bend }
 
-// Where a point of the piece's drawing lies on the cloth. (0, 0) is a corner of the roll's start.
+// Where a point of the piece's drawing lies on the cloth. (0, 0) is a corner of the ply's cut end.
 pub fn locate(job: Job, placement: Placement, drawn: Point) -> Point {
   require placement.piece < job.masks.size
   claim finely(result) == locate_finely(job, placement, finely(drawn))
@@ -16,7 +17,7 @@ pub fn locate(job: Job, placement: Placement, drawn: Point) -> Point {
     Point { x: mask.length * cell, y: mask.width * cell },
   )
 
-  Point { x: placement.x * cell + posed.x, y: placement.y * cell + posed.y }
+  Point { x: job.end_mm() + placement.x * cell + posed.x, y: placement.y * cell + posed.y }
 }
 
 spec fn finely(point: Point) -> FinePoint { FinePoint { x: point.x, y: point.y, scale: 1 } }
@@ -39,7 +40,7 @@ spec fn locate_finely(job: Job, placement: Placement, drawn: FinePoint) -> FineP
     :three_quarters => (bottom, right)
   }
 
-  FinePoint { x: placement.x * cell + x, y: placement.y * cell + y, scale }
+  FinePoint { x: job.end_mm() * scale + placement.x * cell + x, y: placement.y * cell + y, scale }
 }
 
 // The corners to cut along, in the order in which they were drawn.
@@ -61,8 +62,9 @@ pub proof fn every_corner_is_a_margin_inside_the_cloth(job: Job, layout: Layout,
   require is_sound(job, layout), index < layout.placements.size
 
   spec margin = job.order.margin_mm
+  spec end = job.order.table?.end_mm else 0
   claim every corner in on_cloth(job, layout.placements[index]) {
-    margin <= corner.x <= layout.length * job.order.cell_mm - margin
+    end + margin <= corner.x <= ply_mm(job, layout) - end - margin
       and margin <= corner.y <= job.order.cloth.width_mm - margin
   }
 
@@ -88,8 +90,9 @@ pub proof fn no_cloth_goes_to_two_pieces_or_their_margins(
   spec other = layout.placements[j]
   spec cut = locate_finely(job, one, drawn)
   spec cell = job.order.cell_mm * drawn.scale
+  spec end = (job.order.table?.end_mm else 0) * drawn.scale
 
-  require drawn.scale > 0, cut.x.floor_mod(cell) != 0, cut.y.floor_mod(cell) != 0
+  require drawn.scale > 0, (cut.x - end).floor_mod(cell) != 0, cut.y.floor_mod(cell) != 0
   require needs(job.order.pattern(one.piece), drawn)
 
   claim if needs(job.order.pattern(other.piece), rival)
@@ -97,10 +100,10 @@ pub proof fn no_cloth_goes_to_two_pieces_or_their_margins(
     i == j
   }
 
-  claim 0 < cut.x < layout.length * cell
+  claim end < cut.x < ply_mm(job, layout) * drawn.scale - end
   claim 0 < cut.y < job.order.cloth.width_mm * drawn.scale
 
-  (x, y) = (cut.x.floor_div(cell), cut.y.floor_div(cell))
+  (x, y) = ((cut.x - end).floor_div(cell), cut.y.floor_div(cell))
   a_needed_point_is_covered(job, one, drawn, x, y)
   if needs(job.order.pattern(other.piece), rival) and locate_finely(job, other, rival) == cut {
     a_needed_point_is_covered(job, other, rival, x, y)
@@ -174,7 +177,7 @@ pub proof fn the_drawing_stays_in_its_cells(
   spec x = placement.x + posed.x
   spec y = placement.y + posed.y
   claim placement.covers(job, x, y)
-  claim is_in_cell(cut, Point { x: 0, y: 0 }, job.order.cell_mm, x, y)
+  claim is_in_cell(cut, Point { x: job.end_mm(), y: 0 }, job.order.cell_mm, x, y)
 }
 
 pub proof fn only_mirroring_changes_the_hand(

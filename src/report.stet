@@ -1,16 +1,30 @@
 // The plan as text: the cloth that each method needs, and where each piece lies.
 import unicode
+import ./job { Job }
 import ./layout { Placement }
+import ./lays { Lay }
 import ./outline
 import ./plan { Plan }
 
 pub fn text(plan: Plan) -> Text {
-  var rows: List<List<Text>> = [["#", "Piece", "Along (mm)", "Across (mm)", "Turn", "Mirrored"]]
-  for index, placement in plan.nested[0].layout.placements {
-    rows.push(row(plan, index + 1, placement))
+  var report = lengths(plan)
+  for index, lay in plan.nested {
+    report.add("\n")
+    if plan.job.order.table is not none { report.add("{heading(plan.job, index + 1, lay)}\n") }
+    report.add(cutting_list(plan, lay))
   }
 
-  lengths(plan) + "\n" + unicode.format_table(rows, [:right, :left, :right, :right, :right])
+  report
+}
+
+pub fn heading(job: Job, number: Int, lay: Lay) -> Text {
+  "Lay {number}: {lay.length_mm(job)} mm, {lay.plies.with_noun("ply", "plies")}"
+}
+
+fn cutting_list(plan: Plan, lay: Lay) -> Text {
+  var rows: List<List<Text>> = [["#", "Piece", "Along (mm)", "Across (mm)", "Turn", "Mirrored"]]
+  for index, placement in lay.layout.placements { rows.push(row(plan, index + 1, placement)) }
+  unicode.format_table(rows, [:right, :left, :right, :right, :right])
 }
 
 fn lengths(plan: Plan) -> Text {
