@@ -1,18 +1,22 @@
-// The plan as an SVG picture, with the nested layout above the old one. A unit is a millimetre.
+// The plan as an SVG picture, with the nested lays above the old ones. A unit is a millimetre.
 import markup
 import ./geometry { Point }
 import ./job { Job }
 import ./label { Label }
-import ./layout { Layout, Placement }
+import ./layout { Placement }
+import ./lays { Lay }
 import ./outline
 import ./plan { Plan }
+import ./report
 
 pub fn text(plan: Plan) -> Text {
   width = plan.job.order.cloth.width_mm
   gap = width.ceil_div(12)  // Lettering and spacing go by the cloth's width, to suit any scale.
-  nested = roll(plan.job, plan.nested[0].layout, "Nested", gap, gap)
-  boxed = roll(plan.job, plan.boxed[0].layout, "Bounding boxes", width + 2 * gap, gap)
-  view = "{-gap} 0 {max(plan.boxed_mm(), width) + 2 * gap} {2 * width + 3 * gap}"
+  var bottom = 0
+  nested = method(plan.job, plan.nested, "Nested: {plan.nested_mm()} mm", gap, edit bottom)
+  boxed = method(plan.job, plan.boxed, "Bounding boxes: {plan.boxed_mm()} mm", gap, edit bottom)
+  length = max(longest_mm(plan.job, plan.nested), longest_mm(plan.job, plan.boxed))
+  view = "{-gap} 0 {max(length, width) + 2 * gap} {bottom + gap}"
   picture: Html = """
     <svg xmlns="http://www.w3.org/2000/svg" viewBox="{view}" font-family="sans-serif">
     {nested}{boxed}</svg>
@@ -22,15 +26,41 @@ pub fn text(plan: Plan) -> Text {
   picture.xml()
 }
 
-fn roll(job: Job, layout: Layout, title: Str, top: Int, gap: Int) -> Html {
-  length = layout.length * job.order.cell_mm
+fn longest_mm(job: Job, lays: [Lay]) -> Int {
+  lays.map(lay => lay.length_mm(job)).max() else panic("a plan has a lay")
+}
+
+// Draws one method's lays below `bottom`, and moves that down past them.
+fn method(job: Job, lays: [Lay], title: Str, gap: Int, edit bottom: Int) -> List<Html> {
+  has_table = job.order.table is not none
+  var drawn = List<Html>()
+  if has_table {
+    bottom += gap
+    drawn.push("""
+      <text x="0" y="{bottom}" font-size="{gap.ceil_div(2)}" font-weight="bold">{title}</text>
+
+      """)
+  }
+
+  for index, lay in lays {
+    heading: Text = if has_table { report.heading(job, index + 1, lay) } else { title }
+    drawn.push(ply(job, lay, heading, bottom + gap, gap))
+    bottom += gap + job.order.cloth.width_mm
+  }
+
+  drawn
+}
+
+fn ply(job: Job, lay: Lay, heading: Str, top: Int, gap: Int) -> Html {
   var pieces = List<Html>()
-  for index, placement in layout.placements { pieces.push(piece(job, placement, index + 1, gap)) }
+  for index, placement in lay.layout.placements {
+    pieces.push(piece(job, placement, index + 1, gap))
+  }
 
   """
     <g transform="translate(0 {top})">
-    <text x="0" y="{-gap / 5}" font-size="{gap.ceil_div(2)}">{title}: {length} mm</text>
-    <rect width="{length}" height="{job.order.cloth.width_mm}" fill="#ece7dc"/>
+    <text x="0" y="{-gap / 5}" font-size="{gap.ceil_div(2)}">{heading}</text>
+    <rect width="{lay.length_mm(job)}" height="{job.order.cloth.width_mm}" fill="#ece7dc"/>
     {pieces}</g>
 
     """

@@ -1,6 +1,6 @@
 import ./order { Piece }
 import ./pose { Pose, Turn }
-import ./samples { Sample, hook, order_of }
+import ./samples { Sample, hook, on_table, order_of }
 import ./search { Effort }
 
 test "a piece is drawn as it's seen on the table, and not mirrored" {
@@ -66,4 +66,20 @@ test "a name can't put a character in the picture that XML forbids" {
 test "every piece is drawn once for each method" (sample: Sample) {
   plan = Plan(sample.order(), Effort { tries: 1 })
   expect text(plan).count("<polygon") == 2 * plan.job.copies().size
+}
+
+test "each lay is drawn once, with its ends, and the longest is in view" {
+  picture = text(Plan(on_table(order_of(20, :two_way, [hook(6)]), 54, 7, 3)))
+  texts = picture.lines().filter(line => line.starts_with(`<text x="0"`))
+  expect texts.map(line => line.trim_suffix("</text>").cut('>').1 else "") == [
+    "Nested: 162 mm",
+    "Lay 1: 54 mm, 3 plies",
+    "Bounding boxes: 264 mm",
+    "Lay 1: 44 mm, 3 plies",
+    "Lay 2: 44 mm, 3 plies",
+  ]
+
+  expect (picture.count(`<rect width="54"`), picture.count(`<rect width="44"`)) == (1, 2)
+  expect picture.count(`<polygon points="7,20 37,20 37,10 17,10 17,0 7,0"`) == 3
+  expect picture.contains(`viewBox="-2 0 58 72"`)
 }

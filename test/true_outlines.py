@@ -11,6 +11,7 @@ import os
 import pathlib
 import random
 import re
+import statistics
 import subprocess
 from fractions import Fraction
 from xml.etree import ElementTree
@@ -99,9 +100,8 @@ def is_moved_copy(outline, original):
 def check_cuts(order, cuts, length):
     pieces = {piece["name"]: piece for piece in order["pieces"]}
     cloth, margin = order["cloth"], order["margin_mm"]
-
-    counts = collections.Counter(cut["piece"] for cut in cuts)
-    assert counts == {name: piece["quantity"] for name, piece in pieces.items()}, order
+    end = order["table"]["end_mm"] if "table" in order else 0
+    assert (length - 2 * end) % order["cell_mm"] == 0, order
 
     for cut in cuts:
         piece = pieces[cut["piece"]]
@@ -112,12 +112,49 @@ def check_cuts(order, cuts, length):
             up_the_nap = (1, 0) if piece["grain"] == "lengthwise" else (0, -1)
             assert posed([up_the_nap], cut["is_mirrored"], cut["turn_degrees"]) == [(1, 0)], order
         for x, y in cut["outline"]:
-            assert margin <= x <= length - margin, order
+            assert end + margin <= x <= length - end - margin, order
             assert margin <= y <= cloth["width_mm"] - margin, order
 
     for one, other in itertools.permutations([cut["outline"] for cut in cuts], 2):
         gap = 2 * margin
         assert boxes_are_apart(one, other, gap) or not intrudes(one, other, gap), order
+
+
+def rounds_of(order):
+    """How many outlines of each piece are cut through each number of plies."""
+    owed = {piece["name"]: piece["quantity"] for piece in order["pieces"]}
+    max_plies = order["table"]["max_plies"] if "table" in order else 1
+    outlines = collections.Counter()
+    while owed:
+        plies = min(*statistics.multimode(owed.values()), max_plies)
+        outlines += {(name, plies): left // plies for name, left in owed.items()}
+        owed = {name: left % plies for name, left in owed.items() if left % plies}
+    return outlines
+
+
+def check_lays(order, lays):
+    outlines = [(cut["piece"], lay["plies"]) for lay in lays for cut in lay["cuts"]]
+    assert collections.Counter(outlines) == rounds_of(order), order
+    for piece in order["pieces"]:
+        assert sum(plies for name, plies in outlines if name == piece["name"]) == piece["quantity"], order
+
+    assert lays == sorted(lays, key=lambda lay: (-lay["plies"], -lay["length_mm"])), order
+    for lay in lays:
+        assert "table" not in order or lay["length_mm"] <= order["table"]["length_mm"], order
+        check_cuts(order, lay["cuts"], lay["length_mm"])
+
+
+def cloth_in(lays):
+    return sum(lay["length_mm"] * lay["plies"] for lay in lays)
+
+
+def lays_in_json(order, layout):
+    assert ("lays" in layout, "cuts" in layout) == ("table" in order, "table" not in order), order
+    return layout.get("lays") or [{"length_mm": layout["nested_length_mm"], "plies": 1, "cuts": layout["cuts"]}]
+
+
+def heading_of(number, lay):
+    return f"Lay {number}: {lay['length_mm']} mm, {lay['plies']} {'ply' if lay['plies'] == 1 else 'plies'}"
 
 
 def check_report(order, report, layout):
@@ -126,13 +163,16 @@ def check_report(order, report, layout):
         ["Bounding boxes", f"{boxed} mm"],
         ["Nested", f"{nested} mm"],
         ["Saved", f"{boxed - nested} mm", f"({1000 * (boxed - nested) // boxed / 10}%)"],
-        [""],
-        ["#", "Piece", "Along (mm)", "Across (mm)", "Turn", "Mirrored"],
     ]
-    for number, cut in enumerate(layout["cuts"], 1):
-        ranges = [f"{min(values)}-{max(values)}" for values in zip(*cut["outline"])]
-        mirrored = "yes" if cut["is_mirrored"] else "no"
-        expected.append([str(number), cut["piece"], *ranges, str(cut["turn_degrees"]), mirrored])
+    for lay_number, lay in enumerate(lays_in_json(order, layout), 1):
+        expected.append([""])
+        if "table" in order:
+            expected.append([heading_of(lay_number, lay)])
+        expected.append(["#", "Piece", "Along (mm)", "Across (mm)", "Turn", "Mirrored"])
+        for number, cut in enumerate(lay["cuts"], 1):
+            ranges = [f"{min(values)}-{max(values)}" for values in zip(*cut["outline"])]
+            mirrored = "yes" if cut["is_mirrored"] else "no"
+            expected.append([str(number), cut["piece"], *ranges, str(cut["turn_degrees"]), mirrored])
     assert [re.split("  +", line.strip()) for line in report.splitlines()] == expected, order
 
 
@@ -159,14 +199,12 @@ def cuts_in_picture(order, roll):
     return cuts
 
 
-def check_roll(order, roll, title, length):
+def read_roll(order, roll):
     heading, *labels = roll.findall("{*}text")
     cloth, width = roll.find("{*}rect"), order["cloth"]["width_mm"]
-    assert heading.text == f"{title}: {length} mm", order
-    assert (int(cloth.get("width")), int(cloth.get("height"))) == (length, width), order
+    assert int(cloth.get("height")) == width, order
 
     cuts = cuts_in_picture(order, roll)
-    check_cuts(order, cuts, length)
 
     # A number is the report's, and is all on its piece. A digit takes about 0.6 by 0.8 of the font's size.
     for number, (label, cut) in enumerate(zip(labels, cuts, strict=True), 1):
@@ -175,28 +213,45 @@ def check_roll(order, roll, title, length):
         y, dx, dy = width - baseline + size / 3, 0.3 * size * len(label.text), 0.4 * size
         box = [[x - dx, y - dy], [x + dx, y - dy], [x + dx, y + dy], [x - dx, y + dy]]
         assert size > 0 and lies_on(box, cut["outline"]), order
-    return cuts
+
+    plies = int(heading.text.split()[-2]) if "table" in order else 1
+    return heading.text, {"length_mm": int(cloth.get("width")), "plies": plies, "cuts": cuts}
 
 
 def check_picture(order, svg, layout):
     picture, width = ElementTree.fromstring(svg), order["cloth"]["width_mm"]
-    nested, boxed = picture
-    assert check_roll(order, nested, "Nested", layout["nested_length_mm"]) == layout["cuts"], order
-    check_roll(order, boxed, "Bounding boxes", layout["bounding_box_length_mm"])
+    headings, drawn = map(list, zip(*[read_roll(order, roll) for roll in picture.findall("{*}g")]))
+    nested = lays_in_json(order, layout)
+    boxed = drawn[len(nested) :]
+    assert drawn == nested + boxed, order
+    check_lays(order, boxed)
+    assert cloth_in(boxed) == layout["bounding_box_length_mm"], order
 
-    # Both rolls are in view and apart, and nothing else moves or flips what's drawn.
+    titles = [f"Nested: {cloth_in(nested)} mm", f"Bounding boxes: {cloth_in(boxed)} mm"]
+    if "table" in order:
+        assert [picture[0].text, picture[1 + len(nested)].text] == titles, order
+        assert headings == [heading_of(*lay) for lays in (nested, boxed) for lay in enumerate(lays, 1)], order
+    else:
+        assert headings == titles and len(picture) == 2, order
+
+    # All the lays are in view and apart, and nothing else moves or flips what's drawn.
     moves = [element.get("transform") for element in picture.iter() if "transform" in element.attrib]
-    upper, lower = [int(re.fullmatch(r"translate\(0 (\d+)\)", move)[1]) for move in moves]
     left, top, view_width, view_height = map(int, picture.get("viewBox").split())
-    assert top <= upper and upper + width <= lower and lower + width <= top + view_height, order
-    assert left <= 0 and layout["bounding_box_length_mm"] <= left + view_width, order
+    bottom = top
+    for move, lay in zip(moves, drawn, strict=True):
+        y = int(re.fullmatch(r"translate\(0 (\d+)\)", move)[1])
+        assert bottom <= y and left <= 0 and lay["length_mm"] <= left + view_width, order
+        bottom = y + width
+    assert bottom <= top + view_height, order
 
 
 def check(order, *options):
     layout = json.loads(run(order, "--format", "json", *options))
     assert layout["cloth_width_mm"] == order["cloth"]["width_mm"], order
     assert layout["nested_length_mm"] <= layout["bounding_box_length_mm"], order
-    check_cuts(order, layout["cuts"], layout["nested_length_mm"])
+    lays = lays_in_json(order, layout)
+    check_lays(order, lays)
+    assert cloth_in(lays) == layout["nested_length_mm"], order
     check_report(order, run(order, *options), layout)
     check_picture(order, run(order, "--format", "svg", *options), layout)
     return layout
@@ -253,6 +308,14 @@ def hard_to_mark(rng):
     return order
 
 
+def on_random_table(rng):
+    order, end = random_order(rng), rng.choice([0, 1, 13, 1000])
+    order["table"] = {"length_mm": 2 * end + rng.randint(210, 600), "end_mm": end, "max_plies": rng.choice([1, 3, 500])}
+    for piece in order["pieces"]:
+        piece["quantity"] = rng.choice([1, 4, 7, 11])
+    return order
+
+
 outfits = json.loads(EXAMPLE.read_text())
 for direction in ["two_way", "one_way"]:
     outfits["cloth"]["direction"] = direction
@@ -270,3 +333,13 @@ for seed in range(150, 180):
 
 for seed in range(180, 220):
     check(hard_to_mark(random.Random(seed)), "--tries", "4")
+
+for seed in range(220, 290):
+    check(on_random_table(random.Random(seed)), "--tries", "40", "--seed", str(seed))
+
+twenty_outfits = json.loads(EXAMPLE.read_text())
+for piece in twenty_outfits["pieces"]:
+    piece["quantity"] *= 10
+for max_plies in [8, 1]:
+    layout = check({**twenty_outfits, "table": {"length_mm": 6000, "end_mm": 20, "max_plies": max_plies}})
+    assert layout["nested_length_mm"] <= 0.82 * layout["bounding_box_length_mm"], max_plies
