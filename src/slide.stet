@@ -65,11 +65,7 @@ fn best_fit(
     if only is some(chosen) and chosen != index { continue }
     for y, edit x in resume[index] {
       limit = if best is some(fit) { fit.centre - shape.centre } else { Int.max_value() }
-      x = slide(lanes[y..], shape, x, limit)
-      while x < limit and x % room + shape.along > room {
-        x = slide(lanes[y..], shape, x.round_up(room), limit)
-      }
-
+      x = slide(lanes[y..], room, shape, x, limit)
       if x < limit { best = Fit { shape: index, x, y, centre: x + shape.centre } }
     }
   }
@@ -78,8 +74,21 @@ fn best_fit(
 }
 
 // Moves the shape forward from `from` until it fits, or is at or past the limit, and returns its x.
+fn slide(lanes: [Lane], room: Int, shape: Shape, from: Int, limit: Int) -> Int {
+  var x = from
+  while x < limit {
+    start = x - x % room
+    last = start + room - shape.along
+    x = slide_in_lay(lanes, shape, x, min(limit, last + 1))
+    if x <= last { break }
+    x = max(x, start + room)
+  }
+
+  x
+}
+
 // Each run that collides jumps straight to its next room, so no place that fits is passed over.
-fn slide(lanes: [Lane], shape: Shape, from: Int, limit: Int) -> Int {
+fn slide_in_lay(lanes: [Lane], shape: Shape, from: Int, limit: Int) -> Int {
   var x = from, at = 0
   while x < limit and at < shape.runs.size {
     run = shape.runs[at]
