@@ -19,12 +19,16 @@ const batch_size = 8
 // A try's time grows with the pieces to cut times their kinds, so a large order gets fewer.
 fn usual_tries(piece_count: Size) -> Tries { (60_000 / piece_count).clamp(4, 2000) }
 
-type Attempt { steps: List<Step>, outcome: Outcome }
+// The room may be less than the table's, since short lays sometimes waste less than full ones.
+type Recipe { steps: List<Step>, room: Int }
+type Attempt { recipe: Recipe, outcome: Outcome }
 
-// The cloth in one ply of every lay comes first, and then the number of lays.
-fn Attempt.cost(self, job: Job) -> (Int, Int, Int) {
+// The cloth in one ply of every lay comes first, and then the number of lays. More room is better
+// after that, since it leaves more for the next change to use.
+fn Attempt.cost(self, job: Job) -> (Int, Int, Int, Int) {
   count = @outcome.lays.size
-  (@outcome.length * job.order.cell_mm + count * 2 * job.end_mm(), count, @outcome.reach)
+  cloth_mm = @outcome.length * job.order.cell_mm + count * 2 * job.end_mm()
+  (cloth_mm, count, -@recipe.room, @outcome.reach)
 }
 
 // Returns each round's lays.
@@ -46,23 +50,41 @@ fn best_outcome(
   tries: Tries,
   seed: u64,
 ) -> Outcome {
-  starts = sorted_orders(outlines, shapes)
+  starts = sorted_orders(outlines, shapes).map(steps => Recipe { steps, room: job.room() })
+  least_room = longest_shape(outlines, shapes)
   var best = best_of(job, shapes, starts.first_items(tries)), rng = random.new(seed)
   for done in starts.size..tries by batch_size {
-    var orders = List<List<Step>>()
-    for _ in 0..min(batch_size, tries - done) { orders.push(varied(best.steps, shapes, edit rng)) }
+    var recipes = List<Recipe>()
+    for _ in 0..min(batch_size, tries - done) {
+      recipes.push(
+        if best.outcome.lays.size > 1 and rng.below(4) == 0 {
+          redivided(best.recipe, least_room, job.room(), edit rng)
+        } else {
+          Recipe { steps: varied(best.recipe.steps, shapes, edit rng), room: best.recipe.room }
+        }
+      )
+    }
 
     // Taking ties lets the search drift to orders that can be improved.
-    challenger = best_of(job, shapes, orders)
+    challenger = best_of(job, shapes, recipes)
     if challenger.cost(job) <= best.cost(job) { best = challenger }
   }
 
   best.outcome
 }
 
-fn best_of(job: Job, shapes: [List<Shape>], orders: [List<Step>]) -> Attempt {
-  attempts = parallel.map(orders, steps => {
-    Attempt { steps, outcome: slide.lay_out(shapes, job.width(), job.room(), steps) }
+fn longest_shape(outlines: [Size], shapes: [List<Shape>]) -> Int {
+  var longest = 0
+  for piece in outlines {
+    for shape in shapes[piece] { longest = max(longest, shape.along) }
+  }
+
+  longest
+}
+
+fn best_of(job: Job, shapes: [List<Shape>], recipes: [Recipe]) -> Attempt {
+  attempts = parallel.map(recipes, recipe => {
+    Attempt { recipe, outcome: slide.lay_out(shapes, job.width(), recipe.room, recipe.steps) }
   })
 
   attempts.min_by(attempt => attempt.cost(job)) else panic("there's always an order to try")
@@ -97,4 +119,16 @@ fn varied(take steps: List<Step>, shapes: [List<Shape>], edit rng: random.Rng) -
   }
 
   steps
+}
+
+// Changes where the lays end: all of them by their room, or some by a step that closes them.
+fn redivided(take recipe: Recipe, least_room: Int, most_room: Int, edit rng: random.Rng) -> Recipe {
+  if rng.below(2) == 0 {
+    recipe.room = least_room + rng.below(most_room - least_room + 1)
+  } else {
+    edit step = recipe.steps[rng.below(recipe.steps.size)]
+    step.closes_lays = not step.closes_lays
+  }
+
+  recipe
 }

@@ -1,5 +1,5 @@
-import ./order
-import ./samples { Sample, SmallTable, bar, job_of, piece }
+import ./order { Order, Piece, Quantity }
+import ./samples { Sample, SmallTable, bar, job_of, on_table, order_of, piece }
 
 const outfits: [u8] = embed "../examples/outfits.json"
 
@@ -20,6 +20,34 @@ test "another order is found where largest first is poor" {
 test "small changes beat every sorted order on real garments" {
   job = Job(order.read(outfits))
   expect cloth_mm(job, Effort { tries: 60 }) < cloth_mm(job, Effort { tries: 4 })
+}
+
+fn lengths_mm(order: Order) -> List<Int> {
+  job = Job(order)
+  nested(job, Effort {}).map(lay => lay.length_mm(job)).sorted()
+}
+
+// One takes two cells along the roll, and a pair takes three.
+fn stair(quantity: Quantity) -> Piece {
+  piece("stair", quantity, [(0, 0), (2, 0), (2, 1), (1, 1), (1, 2), (0, 2)])
+}
+
+test "lays are left short where filling them would part a pair, unless their ends cost more" {
+  stairs = order_of(20, :two_way, [stair(30)])
+  expect lengths_mm(on_table(stairs, 54, 2)) == List.filled(15, 34)
+  expect lengths_mm(on_table(stairs, 90, 20)) == List.filled(10, 90)
+}
+
+test "of two plans with the same cloth, the one with fewer lays is chosen" {
+  expect lengths_mm(on_table(order_of(20, :two_way, [stair(6)]), 60, 5)) == [60, 60]
+
+  bars = order_of(10, :one_way, [bar(2, 4), bar(4, 3)])
+  expect lengths_mm(on_table(bars, 100)) == [100, 100]
+}
+
+test "some lays are left short though another needs the whole table" {
+  slab = piece("slab", 1, [(0, 0), (5, 0), (5, 2), (0, 2)])
+  expect lengths_mm(on_table(order_of(20, :two_way, [slab, stair(4)]), 50)) == [30, 30, 50]
 }
 
 type FewTries = Int where 1 <= it <= 20

@@ -6,8 +6,8 @@ import ./layout { Placement }
 import ./shape { Shape }
 
 // A piece to lay. If it doesn't name one of the piece's shapes, it gets whichever lies furthest
-// back.
-pub data Step { piece: Size, shape: Size? = none }
+// back. If it closes the lays so far, they grow no longer, though their gaps may still be filled.
+pub data Step { piece: Size, shape: Size? = none, closes_lays: Bool = false }
 
 pub data Outcome {
   lays: List<List<Placement>>,  // each measured from its own start
@@ -19,6 +19,9 @@ pub data Outcome {
 
 type Fit { shape: Size, x: Int, y: Int, centre: Int }
 
+// The first lays may be closed at these lengths. The others may grow to fill their room.
+type Limits { room: Int, closed: [Int] }
+
 // shapes[piece] lists that piece's shapes, which all fit in the width and the room.
 pub fn lay_out(shapes: [List<Shape>], width: Size, room: Int, steps: [Step]) -> Outcome {
   var lanes = List.filled_by(width, _ => Lane())
@@ -27,7 +30,7 @@ pub fn lay_out(shapes: [List<Shape>], width: Size, room: Int, steps: [Step]) -> 
   // so the next copy can start from there, and no shape passes over the roll more than once.
   var resume = List.filled(shapes.size, List<List<Int>>())
 
-  var lays = List<List<Placement>>(), lengths = List<Int>()
+  var lays = List<List<Placement>>(), lengths = List<Int>(), closed_count = 0
   for step in steps {
     own = shapes[step.piece]
     edit known = resume[step.piece]
@@ -35,7 +38,9 @@ pub fn lay_out(shapes: [List<Shape>], width: Size, room: Int, steps: [Step]) -> 
       known = own.map(shape => List.filled(width - shape.across + 1, 0))
     }
 
-    fit = best_fit(lanes, room, own, step.shape, edit known)
+    if step.closes_lays { closed_count = lays.size }
+    limits = Limits { room, closed: lengths[..closed_count] }
+    fit = best_fit(lanes, limits, own, step.shape, edit known)
     shape = own[fit.shape]
     for run in shape.runs { lanes[fit.y + run.row].occupy(fit.x + run.start, run.length) }
 
@@ -55,7 +60,7 @@ pub fn lay_out(shapes: [List<Shape>], width: Size, room: Int, steps: [Step]) -> 
 // The fit whose centre is furthest back. A tie goes to the earlier shape, and then to the lower y.
 fn best_fit(
   lanes: [Lane],
-  room: Int,
+  limits: Limits,
   shapes: [Shape],
   only: Size?,
   edit resume: [List<Int>],
@@ -65,7 +70,7 @@ fn best_fit(
     if only is some(chosen) and chosen != index { continue }
     for y, edit x in resume[index] {
       limit = if best is some(fit) { fit.centre - shape.centre } else { Int.max_value() }
-      x = slide(lanes[y..], room, shape, x, limit)
+      x = slide(lanes[y..], limits, shape, x, limit)
       if x < limit { best = Fit { shape: index, x, y, centre: x + shape.centre } }
     }
   }
@@ -74,14 +79,14 @@ fn best_fit(
 }
 
 // Moves the shape forward from `from` until it fits, or is at or past the limit, and returns its x.
-fn slide(lanes: [Lane], room: Int, shape: Shape, from: Int, limit: Int) -> Int {
+fn slide(lanes: [Lane], limits: Limits, shape: Shape, from: Int, limit: Int) -> Int {
   var x = from
   while x < limit {
-    start = x - x % room
-    last = start + room - shape.along
+    lay = x / limits.room
+    last = lay * limits.room + (limits.closed.get(lay) else limits.room) - shape.along
     x = slide_in_lay(lanes, shape, x, min(limit, last + 1))
     if x <= last { break }
-    x = max(x, start + room)
+    x = max(x, (lay + 1) * limits.room)
   }
 
   x

@@ -4,9 +4,11 @@ import ./order { Piece }
 import ./pose { Pose }
 import ./samples { Sample, SmallTable, bar, hook, job_of, on_table, order_of, piece }
 
-fn laid(job: Job, pieces: [Size]) -> Outcome {
+fn laid(job: Job, pieces: [Size]) -> Outcome { laid_by(job, pieces.map(piece => Step { piece })) }
+
+fn laid_by(job: Job, steps: [Step]) -> Outcome {
   shapes = List.filled_by(job.masks.size, piece => shape.all_of(job, piece))
-  lay_out(shapes, job.width(), job.room(), pieces.map(piece => Step { piece }))
+  lay_out(shapes, job.width(), job.room(), steps)
 }
 
 fn places(outcome: Outcome) -> List<(Int, Int, Int)> {
@@ -61,7 +63,7 @@ fn cells_of(job: Job, placement: Placement) -> List<(Int, Int)> {
 }
 
 // The plain version tries every pose at every cell, and keeps the first with the least mean x.
-fn plain_fit(job: Job, lay: [Placement], piece: Size) -> Placement? {
+fn plain_fit(job: Job, lay: [Placement], room: Int, piece: Size) -> Placement? {
   taken = Set.of(lay.flat_map(placement => cells_of(job, placement)))
   var fits = List<(Int, Placement)>()
   for pose in job.allowed_poses(piece) {
@@ -69,7 +71,7 @@ fn plain_fit(job: Job, lay: [Placement], piece: Size) -> Placement? {
     for y in 0..=job.width() - job.masks[piece].across(pose) {
       var x = 0
       while cells.any(cell => taken.has((cell.0 + x, cell.1 + y))) { x += 1 }
-      if x + job.masks[piece].along(pose) > job.room() { continue }
+      if x + job.masks[piece].along(pose) > room { continue }
       fits.push((x + cells.sum(cell => cell.0) / cells.size, Placement { piece, pose, x, y }))
     }
   }
@@ -77,12 +79,17 @@ fn plain_fit(job: Job, lay: [Placement], piece: Size) -> Placement? {
   fits.min_by(fit => fit.0).map(fit => fit.1)
 }
 
-fn plainly_laid(job: Job, pieces: [Size]) -> List<List<Placement>> {
-  var lays = List<List<Placement>>()
-  for piece in pieces {
-    at = lays.find_where(lay => plain_fit(job, lay, piece) is not none) else lays.size
-    if at == lays.size { lays.push([]) }
-    lays[at].push(plain_fit(job, lays[at], piece) else panic("a sample's pieces fit"))
+fn plainly_laid(job: Job, steps: [Step]) -> List<List<Placement>> {
+  var lays = List<List<Placement>>(), rooms = List<Int>()
+  for step in steps {
+    if step.closes_lays { rooms = lays.map(lay => layout.Layout.of(job, lay).length) }
+    for at in 0..=lays.size {
+      lays.grow_to(at + 1, [])
+      rooms.grow_to(at + 1, job.room())
+      placement = plain_fit(job, lays[at], rooms[at], step.piece) else continue
+      lays[at].push(placement)
+      break
+    }
   }
 
   lays
@@ -96,6 +103,8 @@ test "sliding finds the same places as trying every cell" (
   for job in [Job(sample.order()), Job(sample.order_on(table))] {
     var pieces = job.copies(), rng = random.new(seed)
     rng.shuffle(edit pieces)
-    expect laid(job, pieces).lays == plainly_laid(job, pieces)
+    has_table = job.order.table is not none
+    steps = pieces.map(piece => Step { piece, closes_lays: has_table and rng.below(5) == 0 })
+    expect laid_by(job, steps).lays == plainly_laid(job, steps)
   }
 }
