@@ -2,7 +2,7 @@
 import ./geometry { Point }
 import ./job { Job }
 import ./layout { Layout, Placement, a_cell_is_cut_once_and_from_real_cloth, is_sound }
-import ./lays { ply_mm }
+import ./lays { Lay, are_sound, ply_mm }
 import ./pattern { FinePoint, Square, is_within, needs }
 import ./pose { bend }
 
@@ -74,6 +74,20 @@ pub proof fn every_corner_is_a_margin_inside_the_cloth(job: Job, layout: Layout,
   mul_monotonic(placement.y + mask.across(placement.pose), job.width(), cell)
 }
 
+// This goes by the table as it was ordered, and by no length that's worked out from it.
+pub proof fn no_cut_runs_off_the_table(job: Job, lays: [Lay], lay: Size, index: Size) {
+  require are_sound(job, lays), lay < lays.size, index < lays[lay].layout.placements.size
+
+  claim if job.order.table is some(table) {
+    clear = table.end_mm + job.order.margin_mm
+    every corner in on_cloth(job, lays[lay].layout.placements[index]) {
+      clear <= corner.x <= table.length_mm - clear
+    }
+  }
+
+  every_corner_is_a_margin_inside_the_cloth(job, lays[lay].layout, index)
+}
+
 // `drawn` is any point of one piece or its margin, and `rival` is one of another's. The grid's
 // lines are left out, since pieces may touch there, and no overlap is as thin as a line.
 pub proof fn no_cloth_goes_to_two_pieces_or_their_margins(
@@ -124,7 +138,7 @@ proof fn a_needed_point_is_covered(
   spec size = job.order.cell_mm
 
   require is_within(
-    Square { left: x * size, bottom: y * size, size },
+    Square { left: job.end_mm() + x * size, bottom: y * size, size },
     locate_finely(job, placement, drawn),
   )
 

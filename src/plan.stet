@@ -31,25 +31,39 @@ pub fn Plan.new(order: Order, effort: Effort = Effort {}) -> Plan {
     fail BadOldLayout { fault }
   }
 
-  boxed = in_cutting_order(packed)
+  boxed = in_cutting_order(job, packed)
   if lays.find_fault(job, boxed) is some(fault) { fail BadOldLayout { fault } }
 
-  nested = in_cutting_order(best_of_each(job, search.nest(job, all_rounds, effort), packed))
+  nested = in_cutting_order(job, best_of_each(job, search.nest(job, all_rounds, effort), packed))
   if lays.find_fault(job, nested) is some(fault) { panic("the nested layout {fault.description}") }
   Plan { job, boxed, nested }
 }
 
 // Sliding is greedy, so now and then a round's old lays are better. Then those are the ones to cut.
 fn best_of_each(job: Job, found: [List<Lay>], packed: [List<Lay>]) -> List<List<Lay>> {
-  List.filled_by(packed.size, i => {
-    if cost(job, found[i]) <= cost(job, packed[i]) { found[i] } else { packed[i] }
-  })
+  claim cloth_in_all(job, result) <= cloth_in_all(job, packed)
+
+  var best = copy packed
+  for i, round in found {
+    if cost(job, round) <= cost(job, best[i]) { best[i] = round }
+  }
+
+  best
 }
 
 fn cost(job: Job, round: [Lay]) -> (Int, Int) { (lays.cloth_mm(job, round), round.size) }
 
-fn in_cutting_order(by_round: [List<Lay>]) -> List<Lay> {
-  by_round.flat_map(round => round).sorted_by(lay => (-lay.plies, -lay.layout.length))
+spec fn cloth_in_all(job: Job, by_round: [List<Lay>]) -> Int {
+  by_round.sum(round => cloth_in(job, round))
+}
+
+fn in_cutting_order(job: Job, by_round: [List<Lay>]) -> List<Lay> {
+  claim cloth_in(job, result) == cloth_in_all(job, by_round)
+
+  var all = List<Lay>()
+  for round in by_round { all.extend(round) }
+  all.sort_by(lay => (-lay.plies, -lay.length_mm(job)))
+  all
 }
 
 pub fn Plan.boxed_mm(self) -> Int {
