@@ -17,8 +17,12 @@ cat > squares.json <<END
 }
 END
 
+# This has two rounds, each of several lays.
+sed -e 's/"quantity": 2/"quantity": 3/' \
+  -e 's/"pieces"/"table": {"length_mm": 2000, "end_mm": 20, "max_plies": 2}, &/' "$example" > table.json
+
 # The tries are fewer than a batch, whole batches, and batches with some left over.
-for order in "$example" squares.json; do
+for order in "$example" squares.json table.json; do
   for tries in 3 20 101; do
     for cores in 1 2 3 8 13; do
       STET_CORES=$cores "$PROGRAM" "$order" --format json --tries $tries --seed $tries > "on_$cores"

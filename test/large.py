@@ -25,17 +25,44 @@ def expect_layout(order, cut_count, most_of_old_length, *options):
     assert layout["nested_length_mm"] <= most_of_old_length * layout["bounding_box_length_mm"]
 
 
+def on_table(order, length_mm, end_mm, max_plies):
+    return {**order, "table": {"length_mm": length_mm, "end_mm": end_mm, "max_plies": max_plies}}
+
+
+def timed_layout(order):
+    """The time is the processor's, so other work on the machine hardly changes it."""
+    before = os.times().children_user
+    layout = json.loads(run(order, "--format", "json"))
+    return layout, os.times().children_user - before
+
+
+def expect_lays_in_good_time(order, cut_count, tables):
+    _, seconds_on_roll = timed_layout(order)
+    for table in tables:
+        layout, seconds = timed_layout(on_table(order, *table))
+        assert sum(lay["plies"] * len(lay["cuts"]) for lay in layout["lays"]) == cut_count, table
+        assert seconds < 3 * seconds_on_roll + 1, (table, seconds, seconds_on_roll)
+
+
 # Two hundred outfits.
 outfits = json.loads(EXAMPLE.read_text())
 for piece in outfits["pieces"]:
     piece["quantity"] *= 100
 expect_layout(outfits, 3000, 0.8)
+expect_lays_in_good_time(outfits, 3000, [(1300, 20, 1), (6000, 20, 7)])
 
 # The largest quantity.
 many = order_of([[0, 0], [20, 0], [0, 20]], 65535, width_mm=1500, cell_mm=5, margin_mm=3)
 expect_layout(many, 65535, 0.8)
 assert run(many).count(b"\n") == 65535 + 5
 assert run(many, "--format", "svg").count(b"<polygon") == 2 * 65535
+expect_lays_in_good_time(many, 65535, [(70, 20, 1), (100000, 1000, 500)])
+
+# The same, with a lay for every piece.
+singles = order_of([[0, 0], [20, 0], [20, 20], [0, 20]], 65535, width_mm=30, cell_mm=5, margin_mm=3)
+expect_lays_in_good_time(singles, 65535, [(75, 20, 1)])
+assert run(on_table(singles, 75, 20, 1)).count(b": 70 mm, 1 ply\n") == 65535
+assert run(on_table(singles, 75, 20, 1), "--format", "svg").count(b"<rect") == 2 * 65535
 
 # The longest piece on the widest cloth. The two triangles share one length.
 wedge = [[-10000, 0], [10000, 0], [-10000, 9990]]
