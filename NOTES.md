@@ -23,6 +23,7 @@ None.
 - There's no bias grain: draw such a piece at 45° and call it `lengthwise`.
 - An order's size has no limit. Four tries take 2 s for 1,000 kinds of piece and 40 s for 4,000. Masks
   are all made before any is found too large, and each 20 m square on 1 mm cells takes 400 MB.
+  With hundreds of kinds, a table that's barely longer than the pieces can take over twice as long.
 - The old module's arithmetic limits a coordinate to ±10,000 mm, and a cell or a margin to 1,000 mm.
   The cloth is at most 10,000 mm wide, and a quantity is from 1 to 65,535.
 - An order is refused if it has no pieces, an unknown field, a blank name, a name with control

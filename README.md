@@ -3,6 +3,7 @@
 Lays garment pieces along a roll of cloth by their true outlines. It keeps the grid masks of an old
 C module, slides the pieces into one another's hollows in many different orders, and prints a
 checked cutting layout. It also says how much cloth the old module's bounding boxes would need.
+Given a cutting table, it plans lays of several plies that fit it.
 
     stet build
     tmp/main examples/outfits.json
@@ -50,6 +51,39 @@ flipped over its grain line, and then turned counterclockwise.
 | `hand` | `left_only` and `right_only` pieces are cut as drawn. An `either` piece may be mirrored, unless it's `crosswise` on `one_way` cloth, where that would reverse the nap. |
 | `grain` | `lengthwise` points along the roll, `crosswise` is turned 90°, and `free` takes any quarter turn on any cloth. |
 
+## A table
+
+An order may also have a table, with all three of these fields:
+
+    "table": { "length_mm": 6000, "end_mm": 20, "max_plies": 8 }
+
+| Field | Meaning |
+|-|-|
+| `length_mm` | The longest lay, with its ends, from 1 to 100,000. |
+| `end_mm` | The cloth at each end of a lay where no piece or margin lies, from 0 to 1,000. |
+| `max_plies` | The most plies in a lay, from 1 to 500. |
+
+Cut the roll into each lay's plies, stack them face up and the same way round, and cut through the
+stack. Positions are measured from a ply's cut end.
+
+The order is planned in rounds. A round's plies are the quantity still owed that most kinds of piece
+share, the smaller on a tie, and at most `max_plies`. It draws each piece as many whole times as its
+plies go into what's owed, and nests those outlines in lays, aiming for the least cloth and then the
+fewest lays. The old method gets the same rounds, and its columns, longest first, each go into the
+first lay with room. Both reported lengths are totals over all plies. On the table above, the example
+at ten times its quantities begins:
+
+    Bounding boxes  59600 mm
+    Nested          45080 mm
+    Saved           14520 mm  (24.3%)
+
+    Lay 1: 4515 mm, 8 plies
+     #  Piece                  Along (mm)  Across (mm)  Turn  Mirrored
+     1  closed sleeve              23-628        3-443     0  no
+
+Lays go by most plies, and then longest first. The JSON has `lays` in place of `cuts`, each with its
+`length_mm`, `plies` and `cuts`, and the picture draws every lay of both methods.
+
 ## What's proved, checked and tested
 
 **Checked on every run.** Nothing is proved about the C module or the search. Their answers go
@@ -60,28 +94,33 @@ It's proved that a mask passes only if:
 - it takes every cell that has within it any point of the piece, or of the margin round the piece;
 - its box is the smallest that holds the outline and its margin.
 
-It's proved that a layout, old or nested, passes exactly when:
+It's proved that a method's lays, old or nested, pass exactly when:
 
-- every piece is there in the ordered quantity, and nothing else is;
-- no cell is in two masks, or beyond the cloth's width or the layout's length;
-- it leaves no stretch of the roll bare, before, between or after its pieces' boxes;
+- counting every ply, every piece is there in the ordered quantity, and nothing else is;
+- each lay, with its ends, is no longer than the table, and has no more plies than it allows. Without
+  a table, there's one lay of one ply, with no ends;
+- no cell of a lay is in two masks, beyond the cloth's width, or in or past one of the lay's ends;
+- apart from its ends, no lay has a bare stretch before, between or after its pieces' boxes;
 - each piece is mirrored and turned only as its hand, its grain and the cloth allow;
-- its pieces are listed in order along the roll.
+- each lay's pieces are listed in order along the roll.
 
 **Proved of every plan.** Given those checks:
 
-- No two pieces overlap, and nor do their margins, and none of them is off the cloth. That's about
-  the true outlines, for points at any fraction of a millimetre. It leaves out the points that are
-  exactly on a line of the grid, where pieces may touch.
+- No two pieces overlap, and nor do their margins, and none of them is off the cloth or in a lay's
+  ends. That's about the true outlines, for points at any fraction of a millimetre. It leaves out the
+  points that are exactly on a line of the grid, where pieces may touch.
 - Each outline to cut has all of its drawing's corners, in order, with the same shape and size.
-- Every corner to cut is at least a margin from the cloth's sides and ends.
+- Every corner to cut is at least a margin from the cloth's sides and from its lay's ends, and is on
+  the table.
 - No left-only or right-only piece becomes its mirror image, and no grain arrow points the wrong way.
 - On one-way cloth, the nap runs the same way over every copy of a piece, unless its grain is `free`.
-- Each length, old or nested, ends exactly where the last mask of its layout does.
-- The nested layout is never longer than the old one. If the search does worse, the old one is used.
+- Each lay's length is exactly the cells up to the end of its last mask, and its two ends. Each total,
+  old or nested, is the sum of its lays' lengths times their plies.
+- The nested total is never more than the old one. If the search does worse in a round, that round's
+  old lays are used.
 
 The proofs start from each piece's corners, once the order is read and its repeated points are
-dropped. They stop at the corners on the cloth and the two lengths, before those are printed. They
+dropped. They stop at the corners on the cloth and the lengths, before those are printed. They
 don't say that a run ends, or that it ends with a plan.
 
 **Only tested.**
@@ -90,11 +129,14 @@ don't say that a run ends, or that it ends with a plan.
 - That a mask takes no cell that it doesn't need. Masks are compared with plain models, on generated
   outlines, cells and margins of all sizes (in masks of up to 60 cells each way), on the example's
   garments and at the limits.
-- That the old module packs its boxes as NOTES.md says. It's compared with a plain model, box by box,
-  on generated orders and the example. A run doesn't check that, so there a looser packing with no
-  bare stretch would pass, and make the saving look larger.
-- That the search saves cloth. Sliding is compared with trying every cell. The layout needn't be the
-  shortest there is.
+- That the old module packs its boxes as NOTES.md says, and that its columns go into lays as above.
+  Both are compared with a plain model, box by box, on generated orders and the example. A run doesn't
+  check that, so there a looser packing with no bare stretch would pass, and make the saving look
+  larger.
+- That both methods' plies follow the rule for rounds, and the order in which lays are listed.
+- That the search saves cloth: at least 18% on the table above, with 8 plies or with 1. Sliding is
+  compared with trying every cell. A plan needn't have the least cloth or the fewest lays there are.
+- That a table doesn't make large orders much slower (test/large.py).
 - That a seed repeats its layout, on 1 to 13 cores (test/cores.sh), and that more tries never need
   more cloth.
 - Reading the order, refusing a bad one, and the exit codes.
@@ -105,6 +147,7 @@ don't say that a run ends, or that it ends with a plan.
 ## The code
 
 legacy/ is the old C module, which runs in a sandbox, behind src/legacy.stet. src/pattern.stet has
-the rules for a mask and their check, and src/layout.stet those for a layout. src/outline.stet
-carries both over to the lines that are cut. src/slide.stet and src/search.stet do the nesting, and
-src/plan.stet joins them.
+the rules for a mask and their check, src/layout.stet those for a layout, and src/lays.stet those for
+all the lays together. src/outline.stet carries them over to the lines that are cut. src/rounds.stet
+chooses the plies, src/boxes.stet makes the old method's lays, src/slide.stet and src/search.stet do
+the nesting, and src/plan.stet joins them.
