@@ -37,7 +37,7 @@ proof fn a_free_cell_is_not_needed(pattern: Pattern, mask: Mask, point: FinePoin
     if x < 0 { mul_monotonic(x, -1, cell) }
     if y < 0 { mul_monotonic(y, -1, cell) }
     if x >= mask.length { mul_monotonic(mask.length, x, cell) }
-    if y >= mask.width { mul_monotonic(mask.width, y, cell) }
+    if y >= mask.width { mul_monotonic(mask.width, y, cell) }  // the box's fourth side
     prove every i in 0..count { is_clear(square, pattern.edge(i), margin) } by {
       a_square_off_to_one_side_is_clear(square, pattern.edge(i), margin)
     }
