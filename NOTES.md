@@ -1,18 +1,22 @@
 # Notes
 
 ## Open questions
-None.
+- Should an order be able to pair a left piece with a right one? A zigzag lay that held both could cut
+  each from the other's outline. Today that's mirroring, which rule 4 forbids, so the lay is face up.
 
 ## What must always hold
 1. Counting every ply, I get every piece in the quantity that I ordered, and nothing else.
 2. No two pieces overlap, and nor do their cutting margins.
 3. No part of a piece or its margin is off the cloth, or past the length that I'm told to unroll.
-4. A left-only or right-only piece is never mirrored.
-5. Every piece lies in the fabric direction that it requires. On one-way cloth, the nap runs the same
-   way over every copy of a piece that isn't `free`.
+4. A left-only or right-only piece is never mirrored, on any ply.
+5. Every piece lies in the fabric direction that it requires, on every ply. On one-way cloth, the nap
+   runs the same way over every copy of a piece that isn't `free`.
 6. The plan never uses more cloth in total than the old packing of bounding boxes, on the same table.
 7. Every lay fits the table, in length and in plies, and holds its pieces and their margins whole and
    clear of its ends.
+8. Asking for zigzag never costs more cloth: the rounds, layouts, lengths and order of lays are the same.
+9. The text, the JSON and the picture agree on how each lay is spread.
+10. An order that doesn't ask for zigzag has only face-up lays, and its answer doesn't mention a spread.
 
 ## Other rules
 - The old module packs its boxes in columns across the cloth, longest first, each in the first column
@@ -29,13 +33,18 @@ None.
 - An order is refused if it has no pieces, an unknown field, a blank name, a name with control
   characters, or two names that differ only in case or outer spaces. A name is blank if it has only
   spaces and invisible characters.
-- Only `cell_mm` has a default. A wrong guess at a hand, a grain or a direction would spoil cloth.
+- Only `cell_mm` and `spread` have defaults. A wrong guess at a hand, a grain or a direction would
+  spoil cloth.
 - An outline may run either way, and may repeat a point at once or end on its first. It needs three
   corners, has no holes, and is refused if it crosses or touches itself.
 - The whole order is refused if one piece doesn't fit across the cloth in any pose that it's allowed.
   That goes by whole cells, as do the message's widths, so a finer grid may fit a tight piece.
 - A piece that's too wide for the cloth is named before any that's too long for the table. If the
   table's ends leave no room, the first piece is too long for it. A `table` of `null` is a bad order.
+- A table's `spread` is `face_up` or `zigzag`, and anything else, even `null`, is a bad order.
+- A zigzag lay's face-down plies give mirror images, with the nap reversed. So by rules 4 and 5, a lay
+  on a zigzag table is zigzag exactly when it has several plies and all its pieces are `either`, and on
+  one-way cloth also `free`. That goes by the hand and grain as ordered, even for a symmetrical outline.
 - A round is cut from the old method's lays if they need less cloth than the search's, or the same
   cloth in fewer lays.
 - No layout is printed if the old module's mask lacks a cell or has the wrong box, or if its layout
