@@ -358,3 +358,18 @@ test "a table of no plies is a bad order" with scenarios {
       == CommandResult { exit_code: 1, stderr: "nest: {message}\n" }
   })
 }
+
+test "an unknown or null spread is a bad order" with scenarios {
+  (spread, reason) = each((`"folded"`, "must be face_up or zigzag"), ("null", "is null"))
+  input = """
+    \{"cloth": \{"width_mm": 100, "direction": "two_way"}, "margin_mm": 0,
+     "table": \{"length_mm": 1000, "end_mm": 20, "max_plies": 4, "spread": {spread}}, "pieces": [
+      \{"name": "cuff", "quantity": 4, "hand": "either", "grain": "lengthwise",
+       "outline": [[0, 0], [100, 0], [100, 100], [0, 100]]}]}
+    """
+
+  with_tool(() => {
+    expect run_command("-", input: input)
+      == CommandResult { exit_code: 1, stderr: "nest: \"table.spread\": {reason}\n" }
+  })
+}

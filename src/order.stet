@@ -27,8 +27,18 @@ pub data Piece {
 
 pub data Cloth { width_mm: ClothWidth, direction: Direction }
 
+// Zigzag folds the cloth back at each end of a lay, so every other ply lies face down.
+pub type Spread = face_up | zigzag
+
+pub Spread is Json
+
 // Every lay on the table leaves end_mm clear at each of its ends.
-pub data Table { length_mm: TableLength, end_mm: EndLength, max_plies: Plies }
+pub data Table {
+  length_mm: TableLength,
+  end_mm: EndLength,
+  max_plies: Plies,
+  spread: Spread = :face_up,
+}
 
 pub data Order {
   cloth: Cloth,

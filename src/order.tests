@@ -91,7 +91,7 @@ test "a table is read, up to its limits" {
     == Table { length_mm: 100_000, end_mm: 1000, max_plies: 500 }
 }
 
-test "a table is refused unless it's just three whole numbers in range" {
+test "a table is refused unless it has its three whole numbers in range, and no unknown field" {
   good = `{"length_mm":6000,"end_mm":20,"max_plies":8}`
   (right, wrong, path) = each(
     (good, "null", "table"),
@@ -116,4 +116,29 @@ test "a table is refused unless it's just three whole numbers in range" {
   }
 
   panic("the order was accepted")
+}
+
+fn with_spread(value: Str) -> Text {
+  with_table(`{"length_mm":6000,"end_mm":20,"max_plies":8,"spread":` + value + "}")
+}
+
+test "a table is spread face up unless it says zigzag" {
+  expect read(with_spread(`"zigzag"`)).table?.spread == :zigzag
+  expect read(with_spread(`"face_up"`)).table?.spread == :face_up
+  expect read(with_table(`{"length_mm":6000,"end_mm":20,"max_plies":8}`)).table?.spread == :face_up
+}
+
+test "any other spread is refused, and named" {
+  value = each(
+    `"folded"`,
+    `"Zigzag"`,
+    `""`,
+    "null",
+    "true",
+    "1",
+    `["zigzag"]`,
+    `{"zigzag":null}`,
+    `{"zigzag":[]}`,
+  )
+  expect read(with_spread(value)) fails json.Error { path: "table.spread", .. }
 }
