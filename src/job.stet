@@ -93,6 +93,8 @@ pub fn Job.room(self) -> Int {
 
 pub fn Job.end_mm(self) -> EndLength { @order.table?.end_mm else 0 }
 
+pub fn Job.asks_for_zigzag(self) -> Bool { @order.table?.spread == :zigzag }
+
 // The length of a lay that has so many cells between its ends.
 pub fn Job.lay_mm(self, cells: Int) -> Int { cells * @order.cell_mm + 2 * @end_mm() }
 

@@ -1,7 +1,7 @@
 // The lays that an order is cut from, the rules for them, and the check of those rules.
 import ./job { Job }
 import ./layout { Fault, Layout, is_in_order, is_sound }
-import ./order { Plies }
+import ./order { Plies, Spread }
 
 // A stack of equal lengths of cloth, and the layout that's cut through them all.
 pub data Lay { plies: Plies, layout: Layout }
@@ -21,6 +21,18 @@ spec fn is_just_enough(job: Job, layout: Layout, length_mm: Int) -> Bool {
 
   (every placement in layout.placements { placement.end(job) * job.order.cell_mm <= length_mm })
     and (any placement in layout.placements { placement.end(job) * job.order.cell_mm == length_mm })
+}
+
+// The layout is made for the top ply alone, so it can only be spread zigzag if its pieces may also
+// lie as they would on the face-down plies.
+pub fn Lay.spread(self, job: Job) -> Spread {
+  if not job.asks_for_zigzag() or @plies == 1 { return :face_up }
+  may_fold = @layout.placements.all(placement => {
+    piece = job.order.pieces[placement.piece]
+    placement.pose.folded().suits(piece.hand, piece.grain, job.order.cloth.direction)
+  })
+
+  if may_fold { :zigzag } else { :face_up }
 }
 
 pub fn cloth_mm(job: Job, lays: [Lay]) -> Int {

@@ -1,6 +1,7 @@
 import ./layout { Placement }
-import ./pose { Pose }
-import ./samples { hook, job_of, on_table, order_of }
+import ./order { Piece }
+import ./pose { Direction, Grain, Hand, Pose }
+import ./samples { hook, job_of, on_table, order_of, with_zigzag }
 
 // So many hooks, one after another.
 fn hooks(job: Job, count: Size, plies: Plies = 1) -> Lay {
@@ -34,4 +35,26 @@ test "without a table, there's one lay of one ply" {
   job = job_of(20, :two_way, [hook(2)])
   expect find_fault(job, [hooks(job, 1, 2)]) == :off_table
   expect find_fault(job, [hooks(job, 1), hooks(job, 1)]) == :off_table
+}
+
+// How a lay of one hook is spread on a zigzag table, in each pose that the hook is allowed.
+fn spread_of(hand: Hand, grain: Grain, direction: Direction, plies: Plies = 2) -> Spread {
+  order = order_of(30, direction, [Piece { ..hook(1), hand, grain }])
+  job = Job(with_zigzag(on_table(order, 100, 0, 500)))
+  placement = Placement { piece: 0, pose: each(job.allowed_poses(0)), x: 0, y: 0 }
+  Lay { plies, layout: Layout.of(job, [placement]) }.spread(job)
+}
+
+test "a lay may be zigzag with any number of plies but one" {
+  expect spread_of(:either, each(Grain.all), :two_way, each(2, 3, 500)) == :zigzag
+  expect spread_of(:either, :lengthwise, :two_way, 1) == :face_up
+}
+
+test "a lay with a left-only or right-only piece is face up" {
+  expect spread_of(each(:left_only, :right_only), each(Grain.all), each(Direction.all)) == :face_up
+}
+
+test "on one-way cloth, only free pieces may be spread zigzag" {
+  expect spread_of(:either, each(:lengthwise, :crosswise), :one_way) == :face_up
+  expect spread_of(:either, :free, :one_way) == :zigzag
 }

@@ -373,3 +373,115 @@ test "an unknown or null spread is a bad order" with scenarios {
       == CommandResult { exit_code: 1, stderr: "nest: \"table.spread\": {reason}\n" }
   })
 }
+
+test "a zigzag lay says so in its heading" with scenarios {
+  input = """
+    \{"cloth": \{"width_mm": 100, "direction": "two_way"}, "margin_mm": 0,
+     "table": \{"length_mm": 340, "end_mm": 20, "max_plies": 4, "spread": "zigzag"},
+     "pieces": [
+      \{"name": "band", "quantity": 8, "hand": "either", "grain": "lengthwise",
+       "outline": [[0, 0], [150, 0], [150, 100], [0, 100]]}]}
+    """
+
+  stdout = """
+    Bounding boxes  1360 mm
+    Nested          1360 mm
+    Saved              0 mm  (0.0%)
+
+    Lay 1: 340 mm, 4 plies, zigzag
+    #  Piece  Along (mm)  Across (mm)  Turn  Mirrored
+    1  band       20-170        0-100     0  no
+    2  band      170-320        0-100     0  no
+
+    """
+
+  with_tool(() => {
+    expect run_command("-", input: input) == CommandResult { stdout }
+  })
+}
+
+test "a lay of one ply is face up on a zigzag table" with scenarios {
+  input = """
+    \{"cloth": \{"width_mm": 100, "direction": "two_way"}, "margin_mm": 3,
+     "table": \{"length_mm": 200, "end_mm": 0, "max_plies": 2, "spread": "zigzag"},
+     "pieces": [
+      \{"name": "cuff", "quantity": 3, "hand": "either", "grain": "lengthwise",
+       "outline": [[0, 0], [94, 0], [94, 94], [0, 94]]}]}
+    """
+
+  stdout = """
+    Bounding boxes  300 mm
+    Nested          300 mm
+    Saved             0 mm  (0.0%)
+
+    Lay 1: 100 mm, 2 plies, zigzag
+    #  Piece  Along (mm)  Across (mm)  Turn  Mirrored
+    1  cuff         3-97         3-97     0  no
+
+    Lay 2: 100 mm, 1 ply
+    #  Piece  Along (mm)  Across (mm)  Turn  Mirrored
+    1  cuff         3-97         3-97     0  no
+
+    """
+
+  with_tool(() => {
+    expect run_command("-", input: input) == CommandResult { stdout }
+  })
+}
+
+test "an odd number of plies may be zigzag, with a crosswise piece" with scenarios {
+  input = """
+    \{"cloth": \{"width_mm": 300, "direction": "two_way"}, "margin_mm": 0,
+     "table": \{"length_mm": 140, "end_mm": 20, "max_plies": 8, "spread": "zigzag"},
+     "pieces": [
+      \{"name": "band", "quantity": 5, "hand": "either", "grain": "crosswise",
+       "outline": [[0, 0], [300, 0], [300, 100], [0, 100]]}]}
+    """
+
+  stdout = """
+    Bounding boxes  700 mm
+    Nested          700 mm
+    Saved             0 mm  (0.0%)
+
+    Lay 1: 140 mm, 5 plies, zigzag
+    #  Piece  Along (mm)  Across (mm)  Turn  Mirrored
+    1  band       20-120        0-300    90  no
+
+    """
+
+  with_tool(() => {
+    expect run_command("-", input: input) == CommandResult { stdout }
+  })
+}
+
+test "a left-only piece keeps its own lay face up, and not the rest of its round" with scenarios {
+  input = """
+    \{"cloth": \{"width_mm": 100, "direction": "two_way"}, "margin_mm": 0,
+     "table": \{"length_mm": 340, "end_mm": 20, "max_plies": 4, "spread": "zigzag"},
+     "pieces": [
+      \{"name": "band", "quantity": 8, "hand": "either", "grain": "lengthwise",
+       "outline": [[0, 0], [150, 0], [150, 100], [0, 100]]},
+      \{"name": "front", "quantity": 4, "hand": "left_only", "grain": "lengthwise",
+       "outline": [[0, 0], [200, 0], [200, 100], [0, 100]]}]}
+    """
+
+  stdout = """
+    Bounding boxes  2320 mm
+    Nested          2320 mm
+    Saved              0 mm  (0.0%)
+
+    Lay 1: 340 mm, 4 plies, zigzag
+    #  Piece  Along (mm)  Across (mm)  Turn  Mirrored
+    1  band       20-170        0-100     0  no
+    2  band      170-320        0-100     0  no
+
+    Lay 2: 240 mm, 4 plies
+    #  Piece  Along (mm)  Across (mm)  Turn  Mirrored
+    1  front      20-220        0-100     0  no
+
+    """
+
+  with_tool(() => {
+    expect run_command("-", input: input) == CommandResult { stdout }
+  })
+}

@@ -1,6 +1,6 @@
 import ./order { Piece }
 import ./pose { Pose, Turn }
-import ./samples { Sample, hook, on_table, order_of }
+import ./samples { Sample, bar, hook, on_table, order_of, with_zigzag }
 import ./search { Effort }
 
 test "a piece is drawn as it's seen on the table, and not mirrored" {
@@ -68,10 +68,14 @@ test "every piece is drawn once for each method" (sample: Sample) {
   expect text(plan).count("<polygon") == 2 * plan.job.copies().size
 }
 
+fn headings_in(svg: Str) -> List<Str> {
+  texts = svg.lines().filter(line => line.starts_with(`<text x="0"`))
+  texts.map(line => line.trim_suffix("</text>").cut('>').1 else "")
+}
+
 test "each lay is drawn once, with its ends, and the longest is in view" {
   picture = text(Plan(on_table(order_of(20, :two_way, [hook(6)]), 54, 7, 3)))
-  texts = picture.lines().filter(line => line.starts_with(`<text x="0"`))
-  expect texts.map(line => line.trim_suffix("</text>").cut('>').1 else "") == [
+  expect headings_in(picture) == [
     "Nested: 162 mm",
     "Lay 1: 54 mm, 3 plies",
     "Bounding boxes: 264 mm",
@@ -82,4 +86,16 @@ test "each lay is drawn once, with its ends, and the longest is in view" {
   expect (picture.count(`<rect width="54"`), picture.count(`<rect width="44"`)) == (1, 2)
   expect picture.count(`<polygon points="7,20 37,20 37,10 17,10 17,0 7,0"`) == 3
   expect picture.contains(`viewBox="-2 0 58 72"`)
+}
+
+test "each method's lays are spread by the pieces that they hold" {
+  // The left-only bar nests in the hook's hollow, but its box needs a lay of its own.
+  order = order_of(20, :two_way, [Piece { ..hook(2), hand: :either }, bar(2, 2)])
+  expect headings_in(text(Plan(with_zigzag(on_table(order, 30, 0, 2))))) == [
+    "Nested: 60 mm",
+    "Lay 1: 30 mm, 2 plies",
+    "Bounding boxes: 100 mm",
+    "Lay 1: 30 mm, 2 plies, zigzag",
+    "Lay 2: 20 mm, 2 plies",
+  ]
 }

@@ -1,7 +1,7 @@
 import ./legacy { Legacy, Spot }
 import ./order { Piece }
 import ./outline
-import ./samples { Sample, SmallTable, bar, hook, on_table, order_of, piece }
+import ./samples { Sample, SmallTable, bar, hook, on_table, order_of, piece, with_zigzag }
 
 test "the old method leaves a piece's whole box to it" {
   expect Plan(order_of(20, :two_way, [hook(2)])).boxed[0].layout.length == 6
@@ -89,4 +89,15 @@ test "the old lays are kept where sliding needs more lays for the same cloth" {
   plan = Plan(on_table(order_of(30, :one_way, [block, frame]), 100), Effort { tries: 1 })
   found = search.nest(plan.job, rounds.of(plan.job), Effort { tries: 1 })[0]
   expect (cost(plan.job, found), cost(plan.job, plan.nested)) == ((200, 3), (200, 2))
+}
+
+test "asking for zigzag changes no lay of either method" (
+  sample: Sample,
+  table: SmallTable,
+  seed: u64,
+) {
+  (order, effort) = (sample.order_on(table), Effort { tries: 10, seed })
+  (face_up, zigzag) = (Plan(order, effort), Plan(with_zigzag(order), effort))
+  expect zigzag.nested == face_up.nested and zigzag.boxed == face_up.boxed
+  expect (zigzag.nested_mm(), zigzag.boxed_mm()) == (face_up.nested_mm(), face_up.boxed_mm())
 }

@@ -58,6 +58,18 @@ pub fn allowed(hand: Hand, grain: Grain, direction: Direction) -> List<Pose> {
   poses
 }
 
+// The pose in which the same cut leaves a piece on a face-down ply. A fold swaps the ply's ends and
+// not its sides, so it mirrors the piece, and reverses a grain arrow that points along the roll.
+pub fn Pose.folded(self) -> Pose {
+  turn: Turn = match @turn {
+    :zero => :half
+    :half => :zero
+    :quarter | :three_quarters => @turn
+  }
+
+  Pose { is_mirrored: not @is_mirrored, turn }
+}
+
 // Where a point of the box from (0, 0) to `far` goes, when the box is posed and then put back with
 // its lowest corner at (0, 0).
 pub fn Pose.apply(self, point: Point, far: Point) -> Point {

@@ -23,3 +23,9 @@ test "turns are counterclockwise, and come after mirroring" {
   expect moved.map(p => (p.x, p.y))
     == [(1, 2), (4, 1), (9, 4), (2, 9), (1, 4), (2, 1), (9, 2), (4, 9)]
 }
+
+test "a fold swaps the ends of a piece's box, and not its sides" (pose: Pose) {
+  (point, far) = (Point { x: 1, y: 2 }, Point { x: 10, y: 6 })
+  (on_top, along) = (pose.apply(point, far), if pose.turn.is_sideways { 6 } else { 10 })
+  expect pose.folded().apply(point, far) == Point { x: along - on_top.x, y: on_top.y }
+}

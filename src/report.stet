@@ -18,7 +18,8 @@ pub fn text(plan: Plan) -> Text {
 }
 
 pub fn heading(job: Job, number: Int, lay: Lay) -> Text {
-  "Lay {number}: {lay.length_mm(job)} mm, {lay.plies.with_noun("ply", "plies")}"
+  spread = if lay.spread(job) == :zigzag { ", zigzag" } else { "" }
+  "Lay {number}: {lay.length_mm(job)} mm, {lay.plies.with_noun("ply", "plies")}{spread}"
 }
 
 fn cutting_list(plan: Plan, lay: Lay) -> Text {

@@ -42,6 +42,11 @@ pub fn on_table(
   Order { ..order, table: Table { length_mm, end_mm, max_plies } }
 }
 
+pub fn with_zigzag(order: Order) -> Order {
+  table = order.table else panic("only a table has a spread")
+  Order { ..order, table: Table { ..table, spread: :zigzag } }
+}
+
 // The types below are for generated orders.
 pub type Height = Int where 1 <= it <= 30
 pub type Few = u16 where 1 <= it <= 3
