@@ -2,12 +2,14 @@
 import json { Json }
 import ./job { Job }
 import ./lays { Lay }
+import ./order { Spread }
 import ./outline
 import ./plan { Plan }
 
 data Cut { piece: Text, turn_degrees: Int, is_mirrored: Bool, outline: List<(Int, Int)> }
 
-data CuttingLay { length_mm: Int, plies: Int, cuts: List<Cut> }
+// It has a `spread` only if the order asks for zigzag.
+data CuttingLay { length_mm: Int, plies: Int, spread: Spread? = none, cuts: List<Cut> }
 
 // It has `lays` if the order has a table, and otherwise `cuts`.
 data CuttingLayout {
@@ -33,6 +35,7 @@ pub fn text(plan: Plan) -> Text {
     layout.lays = plan.nested.map(lay => CuttingLay {
       length_mm: lay.length_mm(plan.job),
       plies: lay.plies,
+      spread: if plan.job.asks_for_zigzag() { lay.spread(plan.job) } else { none },
       cuts: cuts_in(plan.job, lay),
     })
   }

@@ -485,3 +485,48 @@ test "a left-only piece keeps its own lay face up, and not the rest of its round
     expect run_command("-", input: input) == CommandResult { stdout }
   })
 }
+
+test "on a zigzag table, every lay in the JSON has its spread" with scenarios {
+  input = """
+    \{"cloth": \{"width_mm": 100, "direction": "two_way"}, "margin_mm": 3,
+     "table": \{"length_mm": 1000, "end_mm": 25, "max_plies": 3, "spread": "zigzag"},
+     "pieces": [
+      \{"name": "cuff", "quantity": 7, "hand": "either", "grain": "lengthwise",
+       "outline": [[0, 0], [94, 0], [94, 94], [0, 94]]}]}
+    """
+
+  stdout = `{"cloth_width_mm":100,"bounding_box_length_mm":900,"nested_length_mm":900,"lays":[`
+    + `{"length_mm":250,"plies":3,"spread":"zigzag","cuts":[`
+    + `{"piece":"cuff","turn_degrees":0,"is_mirrored":false,`
+    + `"outline":[[28,3],[122,3],[122,97],[28,97]]},`
+    + `{"piece":"cuff","turn_degrees":0,"is_mirrored":false,`
+    + `"outline":[[128,3],[222,3],[222,97],[128,97]]}]},`
+    + `{"length_mm":150,"plies":1,"spread":"face_up","cuts":[`
+    + `{"piece":"cuff","turn_degrees":0,"is_mirrored":false,`
+    + `"outline":[[28,3],[122,3],[122,97],[28,97]]}]}]}`
+    + "\n"
+
+  with_tool(() => {
+    expect run_command("- --format json", input: input) == CommandResult { stdout }
+  })
+}
+
+test "on a table that says face_up, the JSON has no spread" with scenarios {
+  input = """
+    \{"cloth": \{"width_mm": 100, "direction": "two_way"}, "margin_mm": 3,
+     "table": \{"length_mm": 1000, "end_mm": 25, "max_plies": 3, "spread": "face_up"},
+     "pieces": [
+      \{"name": "cuff", "quantity": 3, "hand": "either", "grain": "lengthwise",
+       "outline": [[0, 0], [94, 0], [94, 94], [0, 94]]}]}
+    """
+
+  stdout = `{"cloth_width_mm":100,"bounding_box_length_mm":450,"nested_length_mm":450,"lays":[`
+    + `{"length_mm":150,"plies":3,"cuts":[`
+    + `{"piece":"cuff","turn_degrees":0,"is_mirrored":false,`
+    + `"outline":[[28,3],[122,3],[122,97],[28,97]]}]}]}`
+    + "\n"
+
+  with_tool(() => {
+    expect run_command("- --format json", input: input) == CommandResult { stdout }
+  })
+}
