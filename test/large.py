@@ -64,6 +64,14 @@ expect_lays_in_good_time(singles, 65535, [(75, 20, 1)])
 assert run(on_table(singles, 75, 20, 1)).count(b": 70 mm, 1 ply\n") == 65535
 assert run(on_table(singles, 75, 20, 1), "--format", "svg").count(b"<rect") == 2 * 65535
 
+# The same, spread zigzag. The odd piece's lay has one ply.
+folded = on_table(singles, 75, 20, 2)
+folded["table"]["spread"] = "zigzag"
+folded["pieces"] = [{**singles["pieces"][0], "hand": "either"}]
+assert run(folded).count(b": 70 mm, 2 plies, zigzag\n") == 32767
+assert run(folded, "--format", "json").count(b'"spread":"zigzag"') == 32767
+assert run(folded, "--format", "svg").count(b", zigzag<") == 2 * 32767
+
 # The longest piece on the widest cloth. The two triangles share one length.
 wedge = [[-10000, 0], [10000, 0], [-10000, 9990]]
 expect_layout(order_of(wedge, 2, width_mm=10000, cell_mm=2, margin_mm=3), 2, 0.51, "--tries", "4")

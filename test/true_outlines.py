@@ -120,6 +120,26 @@ def check_cuts(order, cuts, length):
         assert boxes_are_apart(one, other, gap) or not intrudes(one, other, gap), order
 
 
+def suits_face_down_ply(order, cut):
+    """Turns the ply face up again, end over end, and looks at the piece that was cut from it."""
+    piece = next(piece for piece in order["pieces"] if piece["name"] == cut["piece"])
+    unfolded = [[-x, y] for x, y in cut["outline"]]
+    keeps_hand = runs_counterclockwise(unfolded) == runs_counterclockwise(piece["outline"])
+    minds_nap = order["cloth"]["direction"] == "one_way" and piece["grain"] != "free"
+    return (keeps_hand or piece["hand"] == "either") and not minds_nap
+
+
+def asks_for_zigzag(order):
+    return order.get("table", {}).get("spread") == "zigzag"
+
+
+def spread_of(order, lay):
+    if not asks_for_zigzag(order):
+        return None
+    may_fold = lay["plies"] > 1 and all(suits_face_down_ply(order, cut) for cut in lay["cuts"])
+    return "zigzag" if may_fold else "face_up"
+
+
 def rounds_of(order):
     """How many outlines of each piece are cut through each number of plies."""
     owed = {piece["name"]: piece["quantity"] for piece in order["pieces"]}
@@ -141,6 +161,7 @@ def check_lays(order, lays):
     assert lays == sorted(lays, key=lambda lay: (-lay["plies"], -lay["length_mm"])), order
     for lay in lays:
         assert "table" not in order or lay["length_mm"] <= order["table"]["length_mm"], order
+        assert lay.get("spread") == spread_of(order, lay), order
         check_cuts(order, lay["cuts"], lay["length_mm"])
 
 
@@ -154,7 +175,8 @@ def lays_in_json(order, layout):
 
 
 def heading_of(number, lay):
-    return f"Lay {number}: {lay['length_mm']} mm, {lay['plies']} {'ply' if lay['plies'] == 1 else 'plies'}"
+    spread = ", zigzag" if lay.get("spread") == "zigzag" else ""
+    return f"Lay {number}: {lay['length_mm']} mm, {lay['plies']} {'ply' if lay['plies'] == 1 else 'plies'}{spread}"
 
 
 def check_report(order, report, layout):
@@ -214,8 +236,11 @@ def read_roll(order, roll):
         box = [[x - dx, y - dy], [x + dx, y - dy], [x + dx, y + dy], [x - dx, y + dy]]
         assert size > 0 and lies_on(box, cut["outline"]), order
 
-    plies = int(heading.text.split()[-2]) if "table" in order else 1
-    return heading.text, {"length_mm": int(cloth.get("width")), "plies": plies, "cuts": cuts}
+    plies = int(heading.text.split()[4]) if "table" in order else 1
+    lay = {"length_mm": int(cloth.get("width")), "plies": plies, "cuts": cuts}
+    if asks_for_zigzag(order):
+        lay["spread"] = "zigzag" if heading.text.endswith(", zigzag") else "face_up"
+    return heading.text, lay
 
 
 def check_picture(order, svg, layout):
@@ -316,6 +341,19 @@ def on_random_table(rng):
     return order
 
 
+def with_spread(order, spread):
+    return {**order, "table": {**order["table"], "spread": spread}}
+
+
+def check_spread_changes_nothing_else(order, *options):
+    for form in ["text", "json", "svg"]:
+        plain = run(order, "--format", form, *options)
+        assert not re.search("spread|zigzag|face_up", plain), order
+        assert run(with_spread(order, "face_up"), "--format", form, *options) == plain, order
+        zigzag = run(with_spread(order, "zigzag"), "--format", form, *options)
+        assert re.sub(r', zigzag|"spread":"\w+",', "", zigzag) == plain, order
+
+
 outfits = json.loads(EXAMPLE.read_text())
 for direction in ["two_way", "one_way"]:
     outfits["cloth"]["direction"] = direction
@@ -336,6 +374,16 @@ for seed in range(180, 220):
 
 for seed in range(220, 290):
     check(on_random_table(random.Random(seed)), "--tries", "40", "--seed", str(seed))
+
+spreads = set()
+for seed in range(290, 320):
+    order, options = on_random_table(random.Random(seed)), ["--tries", "10", "--seed", str(seed)]
+    for piece in order["pieces"][1:]:
+        piece["hand"] = "either"  # Otherwise few lays could be zigzag.
+    check_spread_changes_nothing_else(order, *options)
+    layout = check(with_spread(order, "zigzag"), *options)
+    spreads |= {(order["cloth"]["direction"], lay["spread"]) for lay in layout["lays"] if lay["plies"] > 1}
+assert len(spreads) == 4, f"the lays of several plies only had these spreads: {spreads}"
 
 twenty_outfits = json.loads(EXAMPLE.read_text())
 for piece in twenty_outfits["pieces"]:
