@@ -26,6 +26,8 @@ spec fn is_just_enough(job: Job, layout: Layout, length_mm: Int) -> Bool {
 // The layout is made for the top ply alone, so it can only be spread zigzag if its pieces may also
 // lie as they would on the face-down plies.
 pub fn Lay.spread(self, job: Job) -> Spread {
+  claim if is_sound(job, @layout) { (result == :zigzag) == should_zigzag(job, self) }
+
   if not job.asks_for_zigzag() or @plies == 1 { return :face_up }
   may_fold = @layout.placements.all(placement => {
     piece = job.order.pieces[placement.piece]
@@ -33,6 +35,19 @@ pub fn Lay.spread(self, job: Job) -> Spread {
   })
 
   if may_fold { :zigzag } else { :face_up }
+}
+
+// The rule in the order's own terms. No pose comes into it, so turning a piece wouldn't change it.
+spec fn should_zigzag(job: Job, lay: Lay) -> Bool {
+  require is_sound(job, lay.layout)
+
+  table = job.order.table else return false
+  table.spread == :zigzag
+    and lay.plies > 1
+    and (every placement in lay.layout.placements {
+      piece = job.order.pieces[placement.piece]
+      piece.hand == :either and (job.order.cloth.direction == :two_way or piece.grain == :free)
+    })
 }
 
 pub fn cloth_mm(job: Job, lays: [Lay]) -> Int {

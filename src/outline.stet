@@ -246,6 +246,42 @@ pub proof fn a_cut_has_the_shape_hand_and_grain_that_were_ordered(
   prove placement.pose.suits(piece.hand, piece.grain, job.order.cloth.direction)
 }
 
+// The same, for the plies that lie face down. `cut` has a piece's corners on such a ply, once it's
+// turned end over end to lie as it came off the roll.
+pub proof fn a_face_down_cut_has_the_hand_and_grain_that_were_ordered(
+  job: Job,
+  lay: Lay,
+  index: Size,
+  cut: List<Point>,
+  a: Size,
+  b: Size,
+  c: Size,
+) {
+  require is_sound(job, lay.layout), index < lay.layout.placements.size, lay.spread(job) == :zigzag
+
+  spec piece = job.order.pieces[lay.layout.placements[index].piece]
+  spec drawn = job.order.pattern(lay.layout.placements[index].piece).corners
+  spec top = on_cloth(job, lay.layout.placements[index])
+
+  require cut.size == top.size, a < drawn.size, b < drawn.size, c < drawn.size
+  require every i, corner in top {
+    cut[i].x == ply_mm(job, lay.layout) - corner.x and cut[i].y == corner.y
+  }
+
+  spec dx = drawn[b].x - drawn[a].x
+  spec dy = drawn[b].y - drawn[a].y
+  spec along = cut[b].x - cut[a].x
+  spec across = cut[b].y - cut[a].y
+  spec is_two_way = job.order.cloth.direction == :two_way
+  claim piece.hand == :either or bend(cut[a], cut[b], cut[c]) == bend(drawn[a], drawn[b], drawn[c])
+  claim if piece.grain == :lengthwise { along == dx or (is_two_way and along == -dx) }
+  claim if piece.grain == :crosswise {
+    if is_two_way { across == dx or across == -dx } else { across == dx and along == -dy }
+  }
+
+  a_cut_has_the_shape_hand_and_grain_that_were_ordered(job, lay.layout, index, top, a, b, c)
+}
+
 proof fn a_step_is_only_flipped_and_turned(
   job: Job,
   placement: Placement,
