@@ -53,18 +53,16 @@ flipped over its grain line, and then turned counterclockwise.
 
 ## A table
 
-An order may also have a table, with all three of these fields:
+An order may also have a table, with all of these fields, though `spread` may be left out:
 
-    "table": { "length_mm": 6000, "end_mm": 20, "max_plies": 8 }
+    "table": { "length_mm": 6000, "end_mm": 20, "max_plies": 8, "spread": "face_up" }
 
 | Field | Meaning |
 |-|-|
 | `length_mm` | The longest lay, with its ends, from 1 to 100,000. |
 | `end_mm` | The cloth at each end of a lay where no piece or margin lies, from 0 to 1,000. |
 | `max_plies` | The most plies in a lay, from 1 to 500. |
-
-Cut the roll into each lay's plies, stack them face up and the same way round, and cut through the
-stack. Positions are measured from a ply's cut end.
+| `spread` | `face_up`, as it is if it's left out, or `zigzag` for every lay that can have it. |
 
 The order is planned in rounds. A round's plies are the quantity still owed that most kinds of piece
 share, the smaller on a tie, and at most `max_plies`. It draws each piece as many whole times as its
@@ -83,6 +81,28 @@ at ten times its quantities begins:
 
 Lays go by most plies, and then longest first. The JSON has `lays` in place of `cuts`, each with its
 `length_mm`, `plies` and `cuts`, and the picture draws every lay of both methods.
+
+## Spreading a lay
+
+The list, the outlines and the picture show the top ply, face up. Positions are measured from its cut
+end. Spread each lay as its heading says, and then cut through the stack.
+
+- **Face up,** as in `Lay 1: 340 mm, 4 plies`. Cut each ply off the roll, and carry the roll back to
+  the table's start for the next, so that they all lie face up and the same way round.
+- **Zigzag,** as in `Lay 1: 340 mm, 4 plies, zigzag`. Run to and fro, fold the cloth back at each end
+  of the lay, and cut it off after the last ply. The top ply has to be face up, so start face up for
+  an odd number of plies, and face down for an even number. A fold lies within `end_mm`, so allow no
+  more cloth for it. The face-down plies give mirror images of the pieces that are listed.
+
+A face-down ply also has its nap reversed. So on a zigzag table, a lay is still face up if it has:
+
+- only one ply;
+- a `left_only` or `right_only` piece;
+- on `one_way` cloth, a piece whose grain isn't `free`.
+
+Don't fold such a lay, since that would spoil those pieces on every other ply. Pieces aren't regrouped
+to make more lays zigzag: the layouts and lengths are the same as on a face-up table. Only on a zigzag
+table, each lay in the JSON has a `spread`, which is `zigzag` or `face_up`.
 
 ## What's proved, checked and tested
 
@@ -114,6 +134,8 @@ It's proved that a method's lays, old or nested, pass exactly when:
   the table.
 - No left-only or right-only piece becomes its mirror image, and no grain arrow points the wrong way.
 - On one-way cloth, the nap runs the same way over every copy of a piece, unless its grain is `free`.
+- A lay is zigzag exactly when the table asks for it and none of the three reasons above applies. The
+  rules for hand, grain and nap then hold on its face-down plies too.
 - Each lay's length is exactly the cells up to the end of its last mask, and its two ends. Each total,
   old or nested, is the sum of its lays' lengths times their plies.
 - The nested total is never more than the old one. If the search does worse in a round, that round's
@@ -136,18 +158,20 @@ don't say that a run ends, or that it ends with a plan.
 - That both methods' plies follow the rule for rounds, and the order in which lays are listed.
 - That the search saves cloth: at least 18% on the table above, with 8 plies or with 1. Sliding is
   compared with trying every cell. A plan needn't have the least cloth or the fewest lays there are.
+- That asking for zigzag changes no layout, length or order of lays, and that no output mentions a
+  spread unless the order asks for zigzag.
 - That a table doesn't make large orders much slower (test/large.py).
 - That a seed repeats its layout, on 1 to 13 cores (test/cores.sh), and that more tries never need
   more cloth.
 - Reading the order, refusing a bad one, and the exit codes.
 - Writing the text, the JSON and the picture. test/true_outlines.py reads all three back, in all
   eight poses, and measures the gaps between the printed outlines with no grid. It also checks that
-  each number and arrow is on its own piece.
+  each number and arrow is on its own piece, and that all three agree on each lay's spread.
 
 ## The code
 
 legacy/ is the old C module, which runs in a sandbox, behind src/legacy.stet. src/pattern.stet has
 the rules for a mask and their check, src/layout.stet those for a layout, and src/lays.stet those for
-all the lays together. src/outline.stet carries them over to the lines that are cut. src/rounds.stet
-chooses the plies, src/boxes.stet makes the old method's lays, src/slide.stet and src/search.stet do
-the nesting, and src/plan.stet joins them.
+all the lays together, and for how each is spread. src/outline.stet carries them over to the lines that
+are cut. src/rounds.stet chooses the plies, src/boxes.stet makes the old method's lays, src/slide.stet
+and src/search.stet do the nesting, and src/plan.stet joins them.
