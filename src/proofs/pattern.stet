@@ -29,15 +29,13 @@ proof fn a_free_cell_is_not_needed(pattern: Pattern, mask: Mask, point: FinePoin
   (square, margin, cell) = (square_at(pattern, mask, x, y), pattern.margin_mm, pattern.cell_mm)
   count = pattern.corners.size
   if 0 <= x < mask.length and 0 <= y < mask.width {
-    prove takes_inside(pattern, mask, y)
     a_clear_square_is_all_in_or_all_out(pattern, square, point, centre_of(square), count)
   } else {
     // The cell is past one of the box's four sides, and so a margin beyond every corner.
-    // The cell is past one of the box's four sides.
     if x < 0 { mul_monotonic(x, -1, cell) }
     if y < 0 { mul_monotonic(y, -1, cell) }
-    if x >= mask.length { mul_monotonic(mask.length, x, cell) }
-    if y >= mask.width { mul_monotonic(mask.width, y, cell) }  // the box's fourth side
+    if x >= mask.length { mul_monotonic(mask.length, x, cell) }  // the box's far end
+    if y >= mask.width { mul_monotonic(mask.width, y, cell) }    // the box's fourth side
     prove every i in 0..count { is_clear(square, pattern.edge(i), margin) } by {
       a_square_off_to_one_side_is_clear(square, pattern.edge(i), margin)
     }
