@@ -107,11 +107,12 @@ table, each lay in the JSON has a `spread`, which is `zigzag` or `face_up`.
 ## What's proved, checked and tested
 
 **Checked on every run.** Nothing is proved about the C module or the search. Their answers go
-through two checks, and it's proved that no plan can be made without passing both.
+through two checks, and it's proved that no plan can be made without passing both. If either fails,
+no layout is printed.
 
-It's proved that a mask passes only if:
+A piece's mask is the cells of the grid that are kept for it. It's proved that a mask passes only if:
 
-- it takes every cell that has within it any point of the piece, or of the margin round the piece;
+- it has every cell that the piece or its margin reaches into;
 - its box is the smallest that holds the outline and its margin.
 
 It's proved that a method's lays, old or nested, pass exactly when:
@@ -119,7 +120,7 @@ It's proved that a method's lays, old or nested, pass exactly when:
 - counting every ply, every piece is there in the ordered quantity, and nothing else is;
 - each lay, with its ends, is no longer than the table, and has no more plies than it allows. Without
   a table, there's one lay of one ply, with no ends;
-- no cell of a lay is in two masks, beyond the cloth's width, or in or past one of the lay's ends;
+- no two masks share a cell, and each is within the cloth's width and clear of its lay's ends;
 - apart from its ends, no lay has a bare stretch before, between or after its pieces' boxes;
 - each piece is mirrored and turned only as its hand, its grain and the cloth allow;
 - each lay's pieces are listed in order along the roll.
@@ -129,17 +130,19 @@ It's proved that a method's lays, old or nested, pass exactly when:
 - No two pieces overlap, and nor do their margins, and none of them is off the cloth or in a lay's
   ends. That's about the true outlines, for points at any fraction of a millimetre. It leaves out the
   points that are exactly on a line of the grid, where pieces may touch.
-- Each outline to cut has all of its drawing's corners, in order, with the same shape and size.
+- Each outline to cut has all of its drawing's corners, in order, with the same shape and size, though
+  an `either` piece may be mirrored.
 - Every corner to cut is at least a margin from the cloth's sides and from its lay's ends, and is on
   the table.
 - No left-only or right-only piece becomes its mirror image, and no grain arrow points the wrong way.
 - On one-way cloth, the nap runs the same way over every copy of a piece, unless its grain is `free`.
-- A lay is zigzag exactly when the table asks for it and none of the three reasons above applies. The
-  rules for hand, grain and nap then hold on its face-down plies too.
+- A lay is zigzag exactly when the table asks for it, it has several plies, and all its pieces are
+  `either`, and on one-way cloth also `free`. The rules for hand, grain and nap then hold on its
+  face-down plies too.
 - Each lay's length is exactly the cells up to the end of its last mask, and its two ends. Each total,
   old or nested, is the sum of its lays' lengths times their plies.
-- The nested total is never more than the old one. If the search does worse in a round, that round's
-  old lays are used.
+- The nested total is never more than the old method's total in the same report. That the old method
+  packs as tightly as it should is only tested.
 
 The proofs start from each piece's corners, once the order is read and its repeated points are
 dropped. They stop at the corners on the cloth and the lengths, before those are printed. They
@@ -156,6 +159,7 @@ don't say that a run ends, or that it ends with a plan.
   check that, so there a looser packing with no bare stretch would pass, and make the saving look
   larger.
 - That both methods' plies follow the rule for rounds, and the order in which lays are listed.
+- That a round is cut from the old method's lays if the search does worse in it.
 - That the search saves cloth: at least 18% on the table above, with 8 plies or with 1. Sliding is
   compared with trying every cell. A plan needn't have the least cloth or the fewest lays there are.
 - That asking for zigzag changes no layout, length or order of lays, and that no output mentions a
