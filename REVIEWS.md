@@ -45,3 +45,49 @@ the pieces are `either` and `lengthwise` rectangles.
    bug, but NOTES.md warns only of the time for many kinds.
 6. **A lay is zigzag even with `end_mm` of 0.** Two squares of 100, on cloth 100 wide and a 100/0/2
    table, are cut at 0-100, so one edge is on the fold. The ticket allows that.
+
+## 2027-01-07, at 0a3c659 (a second look)
+
+**One bug found.** It wastes cloth and work, and spoils no piece.
+
+### Bug: a plan has many short lays that would fit the table together
+The piece is the example's left trouser front:
+
+    { "cloth": { "width_mm": 1400, "direction": "one_way" }, "margin_mm": 3,
+      "table": { "length_mm": 6000, "end_mm": 20, "max_plies": 8 },
+      "pieces": [{ "name": "front", "quantity": 160, "hand": "left_only", "grain": "lengthwise",
+        "outline": [[0,0], [120,52], [240,86], [360,104], [480,106], [600,90], [930,30], [900,270],
+          [790,280], [761,294], [741,324], [730,370], [620,350], [499,321], [355,285], [189,241],
+          [0,190]] }] }
+
+- **The right answer** needs at most 37,920 mm. The program's own five layouts, put end to end, are one
+  lay of 5 × 940 + 2 × 20 = 4,740 mm and 8 plies, which fits the table. README.md and the table's ticket
+  say that the search aims for the least cloth, and then the fewest lays.
+- **The program** prints five lays of `980 mm, 8 plies`, and 39,200 mm. So the cutter spreads 40 plies
+  where 8 would do, and loses 1,280 mm in their ends. Seeds 2 and 3 and `--tries 50000` do the same.
+- With a quantity of 1,600, it prints 50 such lays and 392,000 mm. Joined, they're 9 lays and
+  378,880 mm, which is 13 m less. Even the old method has only 12 lays.
+- With `end_mm` of 0, it costs lays alone. 200 of the example's `trouser back, left`, with the same
+  margin, on `one_way` cloth 900 wide and a 20000/0/1 table, get 100 lays where 7 would hold them.
+- Of 618 random orders of one to five of the example's pieces, 102 had lays that could be joined. With
+  all 13 kinds it was 5 of 24, by just one lay each.
+
+README.md says that a plan needn't have the least cloth or the fewest lays. This is counted all the
+same, since the plan loses to its own layouts on both aims, with no piece nested anew and nothing gained.
+
+### What else was tried
+- 11,600 random orders, with cells of 1 to 1,000 mm, each drawn again at the limits of the coordinates,
+  from another corner, often backwards and with repeated points. No report changed, and nothing panicked.
+- Names in Persian, Hebrew, Arabic and Japanese, with joiners and emoji, and pairs that look alike.
+- Wrong and extreme options, closed streams, a slow writer, a slow reader of a non-blocking pipe, a
+  byte-order mark, a file name that isn't UTF-8, an empty environment, a deleted working folder and
+  eight runs at once. A run that's paused for 35 s goes on, and killing the C module gives exit code 4.
+- Times for up to 60 sizes of the example, with and without tables, for fringes and spirals, for 60,000
+  belt loops, and for tents and straps on 1 mm cells. None took 30 s, and no table slowed an order much.
+- README.md's figures for the example, and its 18% on a table with six seeds.
+
+### For the owner to decide
+7. **Copies of one piece can take half as much cloth again as they need.** Take the order above with no
+   table. 4 fronts take 940 mm, but 8 take 2,775 and not 1,880, even with `--tries 50000`. On a
+   6000/20/1 table they take 2,815, and on a 1000/20/1 table only 1,960, so a longer table can cost more
+   cloth. It's still less than the old method's, which is all that SPEC.md asks.
