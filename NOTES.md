@@ -1,8 +1,7 @@
 # Notes
 
 ## Open questions
-- Should an order be able to pair a left piece with a right one? A zigzag lay that held both could cut
-  each from the other's outline. Today that's mirroring, which rule 4 forbids, so the lay is face up.
+None.
 
 ## What must always hold
 1. Counting every ply, I get every piece in the quantity that I ordered, and nothing else.
@@ -45,6 +44,7 @@
 - A zigzag lay's face-down plies give mirror images, with the nap reversed. So by rules 4 and 5, a lay
   on a zigzag table is zigzag exactly when it has several plies and all its pieces are `either`, and on
   one-way cloth also `free`. That goes by the hand and grain as ordered, even for a symmetrical outline.
+  An order can't pair a left piece with a right one, and a lay with ends of 0 may be zigzag.
 - A round is cut from the old method's lays if they need less cloth than the search's, or the same
   cloth in fewer lays.
 - No layout is printed if the old module's mask lacks a cell or has the wrong box, or if its layout
