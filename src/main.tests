@@ -530,3 +530,54 @@ test "on a table that says face_up, the JSON has no spread" with scenarios {
     expect run_command("- --format json", input: input) == CommandResult { stdout }
   })
 }
+
+fn warning(lay: Int) -> Text {
+  "nest: warning: lay {lay} uses under half of its cloth, so a lower max_plies may save some\n"
+}
+
+test "a lay of many plies that's mostly waste is kept, with a warning" with scenarios {
+  input = """
+    \{"cloth": \{"width_mm": 1500, "direction": "one_way"}, "margin_mm": 0,
+     "table": \{"length_mm": 6000, "end_mm": 20, "max_plies": 100}, "pieces": [
+      \{"name": "cuff", "quantity": 100, "hand": "left_only", "grain": "lengthwise",
+       "outline": [[0, 0], [250, 0], [250, 100], [0, 100]]}]}
+    """
+
+  stdout = """
+    Bounding boxes  29000 mm
+    Nested          29000 mm
+    Saved               0 mm  (0.0%)
+
+    Lay 1: 290 mm, 100 plies
+    #  Piece  Along (mm)  Across (mm)  Turn  Mirrored
+    1  cuff       20-270        0-100     0  no
+
+    """
+
+  with_tool(() => {
+    expect run_command("-", input: input) == CommandResult { stdout, stderr: warning(1) }
+  })
+}
+
+test "a lay just under half used is warned of, unless it has one ply" with scenarios {
+  input = """
+    \{"cloth": \{"width_mm": 100, "direction": "one_way"}, "margin_mm": 0,
+     "table": \{"length_mm": 1000, "end_mm": 20, "max_plies": 2}, "pieces": [
+      \{"name": "godet", "quantity": 3, "hand": "left_only", "grain": "lengthwise",
+       "outline": [[0, 0], [99, 0], [0, 100]]}]}
+    """
+
+  stdout = `{"cloth_width_mm":100,"bounding_box_length_mm":420,"nested_length_mm":420,"lays":[`
+    + `{"length_mm":140,"plies":2,"cuts":[`
+    + `{"piece":"godet","turn_degrees":0,"is_mirrored":false,`
+    + `"outline":[[20,0],[119,0],[20,100]]}]},`
+    + `{"length_mm":140,"plies":1,"cuts":[`
+    + `{"piece":"godet","turn_degrees":0,"is_mirrored":false,`
+    + `"outline":[[20,0],[119,0],[20,100]]}]}]}`
+    + "\n"
+
+  with_tool(() => {
+    expect run_command("- --format json", input: input)
+      == CommandResult { stdout, stderr: warning(1) }
+  })
+}
