@@ -17,6 +17,7 @@ from fractions import Fraction
 from xml.etree import ElementTree
 
 EXAMPLE = pathlib.Path(__file__).parent.parent / "examples" / "outfits.json"
+FORMATS = ["text", "json", "svg"]
 TURNS = {
     ("lengthwise", "one_way"): [0],
     ("lengthwise", "two_way"): [0, 180],
@@ -89,7 +90,10 @@ def posed(outline, is_mirrored, degrees):
 
 
 def run(order, *options):
-    return subprocess.check_output([os.environ["PROGRAM"], "-", *options], input=json.dumps(order), text=True)
+    command = [os.environ["PROGRAM"], "-", *options]
+    done = subprocess.run(command, input=json.dumps(order), text=True, capture_output=True)
+    assert done.returncode == 0, (done.stderr, order)
+    return done.stdout, done.stderr
 
 
 def is_moved_copy(outline, original):
@@ -198,8 +202,25 @@ def check_report(order, report, layout):
     assert [re.split("  +", line.strip()) for line in report.splitlines()] == expected, order
 
 
+def signed_area(outline):
+    return Fraction(sum(bend([0, 0], a, b) for a, b in edges(outline)), 2)
+
+
 def runs_counterclockwise(outline):
-    return sum(bend([0, 0], a, b) for a, b in edges(outline)) > 0
+    return signed_area(outline) > 0
+
+
+def share_used(order, lay):
+    cloth = (lay["length_mm"] - 2 * order["table"]["end_mm"]) * order["cloth"]["width_mm"]
+    return sum(abs(signed_area(cut["outline"])) for cut in lay["cuts"]) / cloth
+
+
+def warnings_for(order, lays):
+    return "".join(
+        f"nest: warning: lay {number} uses under half of its cloth, so a lower max_plies may save some\n"
+        for number, lay in enumerate(lays, 1)
+        if lay["plies"] > 1 and share_used(order, lay) < 0.5
+    )
 
 
 def points(order, element, read_number):
@@ -271,14 +292,16 @@ def check_picture(order, svg, layout):
 
 
 def check(order, *options):
-    layout = json.loads(run(order, "--format", "json", *options))
+    (report, exported, svg), warnings = zip(*[run(order, "--format", form, *options) for form in FORMATS])
+    layout = json.loads(exported)
     assert layout["cloth_width_mm"] == order["cloth"]["width_mm"], order
     assert layout["nested_length_mm"] <= layout["bounding_box_length_mm"], order
     lays = lays_in_json(order, layout)
     check_lays(order, lays)
     assert cloth_in(lays) == layout["nested_length_mm"], order
-    check_report(order, run(order, *options), layout)
-    check_picture(order, run(order, "--format", "svg", *options), layout)
+    check_report(order, report, layout)
+    check_picture(order, svg, layout)
+    assert set(warnings) == {warnings_for(order, lays)}, order
     return layout
 
 
@@ -341,17 +364,33 @@ def on_random_table(rng):
     return order
 
 
+def half_used(rng, extra_width):
+    """A panel that covers two thirds of its lay's length and, with no extra width, three quarters of the cloth's."""
+    cell = rng.choice([1, 2, 5, 16])
+    margin = cell * rng.randint(1, 3)
+    quarter = rng.randint(4 * margin, 400)
+    x, y = 4 * margin, 3 * quarter
+    outline = posed([(7, 9), (7 + x, 9), (7 + x, 9 + y), (7, 9 + y)], rng.choice([False, True]), 0)
+    return {
+        "cloth": {"width_mm": 4 * quarter + extra_width, "direction": "one_way"},
+        "margin_mm": margin,
+        "cell_mm": cell,
+        "table": {"length_mm": 3000, "end_mm": rng.choice([0, 13, 1000]), "max_plies": 2},
+        "pieces": [{"name": "panel", "quantity": 3, "hand": "left_only", "grain": "lengthwise", "outline": outline}],
+    }
+
+
 def with_spread(order, spread):
     return {**order, "table": {**order["table"], "spread": spread}}
 
 
 def check_spread_changes_nothing_else(order, *options):
-    for form in ["text", "json", "svg"]:
-        plain = run(order, "--format", form, *options)
+    for form in FORMATS:
+        plain, warnings = run(order, "--format", form, *options)
         assert not re.search("spread|zigzag|face_up", plain), order
-        assert run(with_spread(order, "face_up"), "--format", form, *options) == plain, order
-        zigzag = run(with_spread(order, "zigzag"), "--format", form, *options)
-        assert re.sub(r', zigzag|"spread":"\w+",', "", zigzag) == plain, order
+        assert run(with_spread(order, "face_up"), "--format", form, *options) == (plain, warnings), order
+        zigzag, zigzag_warnings = run(with_spread(order, "zigzag"), "--format", form, *options)
+        assert re.sub(r', zigzag|"spread":"\w+",', "", zigzag) == plain and zigzag_warnings == warnings, order
 
 
 outfits = json.loads(EXAMPLE.read_text())
@@ -384,6 +423,12 @@ for seed in range(290, 320):
     layout = check(with_spread(order, "zigzag"), *options)
     spreads |= {(order["cloth"]["direction"], lay["spread"]) for lay in layout["lays"] if lay["plies"] > 1}
 assert len(spreads) == 4, f"the lays of several plies only had these spreads: {spreads}"
+
+for seed in range(320, 330):
+    for extra_width in [-1, 0, 1]:
+        order = half_used(random.Random(seed), extra_width)
+        layout = check(order, "--tries", "1")
+        assert (share_used(order, layout["lays"][0]) == 0.5) == (extra_width == 0), order
 
 twenty_outfits = json.loads(EXAMPLE.read_text())
 for piece in twenty_outfits["pieces"]:
