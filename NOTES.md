@@ -16,6 +16,8 @@ None.
 8. Asking for zigzag never costs more cloth: the rounds, layouts, lengths and order of lays are the same.
 9. The text, the JSON and the picture agree on how each lay is spread.
 10. An order that doesn't ask for zigzag has only face-up lays, and its answer doesn't mention a spread.
+11. I'm warned of exactly the nested lays that have several plies and whose outlines cover under half of
+    the cloth between their ends. A warning never changes the plan or the exit code.
 
 ## Other rules
 - The old module packs its boxes in columns across the cloth, longest first, each in the first column
@@ -49,6 +51,8 @@ None.
   cloth in fewer lays.
 - No layout is printed if the old module's mask lacks a cell or has the wrong box, or if its layout
   leaves a stretch of the roll bare. A mask with spare cells inside the right box is used as it is.
+- A warning goes by the cloth's whole width. Warnings follow the layout, and there are none if it
+  couldn't all be written.
 - Lengths are whole cells, and a strip at the cloth's far edge that's narrower than a cell is unused.
 - The same order, tries and seed give the same layout on any number of cores. With the same seed,
   more tries never need more cloth.

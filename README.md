@@ -82,6 +82,12 @@ at ten times its quantities begins:
 Lays go by most plies, and then longest first. The JSON has `lays` in place of `cuts`, each with its
 `length_mm`, `plies` and `cuts`, and the picture draws every lay of both methods.
 
+Plies are chosen without weighing cloth, so many plies can leave a lay too few outlines to fill its
+width. If a nested lay has several plies, and its outlines cover less than half of the cloth between
+its ends, it gets a line on standard error. The plan is the same, and the exit code is still 0:
+
+    nest: warning: lay 1 uses under half of its cloth, so a lower max_plies may save some
+
 ## Spreading a lay
 
 The list, the outlines and the picture show the top ply, face up. Positions are measured from its cut
@@ -164,6 +170,8 @@ don't say that a run ends, or that it ends with a plan.
   compared with trying every cell. A plan needn't have the least cloth or the fewest lays there are.
 - That asking for zigzag changes no layout, length or order of lays, and that no output mentions a
   spread unless the order asks for zigzag.
+- That exactly the wasteful lays are warned of, in every format. Their areas are measured again from the
+  printed outlines.
 - That a table doesn't make large orders much slower (test/large.py).
 - That a seed repeats its layout, on 1 to 13 cores (test/cores.sh), and that more tries never need
   more cloth.

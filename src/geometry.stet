@@ -17,6 +17,17 @@ fn edges_cross(a: Point, b: Point, c: Point, d: Point) -> Bool {
   side(a, b, c) * side(a, b, d) < 0 and side(c, d, a) * side(c, d, b) < 0
 }
 
+// The area inside an outline that isn't tangled, doubled so that it's a whole number.
+pub fn twice_area(corners: [Point]) -> Int {
+  var total = 0
+  for i, a in corners {
+    b = corners[(i + 1) % corners.size]
+    total += a.x * b.y - a.y * b.x
+  }
+
+  total.abs()
+}
+
 // Returns a corner at or just before a place where the closed outline crosses or touches itself.
 pub fn find_tangle(corners: [Point]) -> Point? {
   require corners.size >= 3

@@ -67,5 +67,8 @@ fn main() -> u8 {
     return stop(:no_output, "the output is incomplete: {e}")
   }
 
+  // These come last, so that a long layout doesn't scroll them out of sight.
+  for warning in report.warnings(cutting_plan) { io.print_error("nest: warning: {warning}") }
+
   0
 }

@@ -1,5 +1,6 @@
 // The plan as text: the cloth that each method needs, and where each piece lies.
 import unicode
+import ./geometry
 import ./job { Job }
 import ./layout { Placement }
 import ./lays { Lay }
@@ -15,6 +16,22 @@ pub fn text(plan: Plan) -> Text {
   }
 
   report
+}
+
+// Plies are chosen without weighing cloth, so a lay may have too few outlines to fill its width.
+pub fn warnings(plan: Plan) -> List<Text> {
+  order = plan.job.order
+  twice_areas = order.pieces.map(piece => geometry.twice_area(piece.corners()))
+  var lines = List<Text>()
+  for index, lay in plan.nested {
+    twice_used = lay.layout.placements.sum(placement => twice_areas[placement.piece])
+    between_ends = lay.layout.length * order.cell_mm * order.cloth.width_mm
+    if lay.plies > 1 and twice_used < between_ends {
+      lines.push("lay {index + 1} uses under half of its cloth, so a lower max_plies may save some")
+    }
+  }
+
+  lines
 }
 
 pub fn heading(job: Job, number: Int, lay: Lay) -> Text {

@@ -42,5 +42,26 @@ os.close(reader)
 sys.exit(subprocess.call(sys.argv[1:], stdout=writer))' "$PROGRAM" "$example" --tries 1
 expect_text err 'the output is incomplete'
 
+# A warning that can't be written changes neither the plan nor the exit code.
+cat > cuffs.json <<END
+{
+  "cloth": {"width_mm": 1500, "direction": "one_way"}, "margin_mm": 0,
+  "table": {"length_mm": 6000, "end_mm": 20, "max_plies": 100},
+  "pieces": [{
+    "name": "cuff", "quantity": 100, "hand": "left_only", "grain": "lengthwise",
+    "outline": [[0, 0], [250, 0], [250, 100], [0, 100]]
+  }]
+}
+END
+expect_exit 0 "$PROGRAM" cuffs.json
+expect_text err 'nest: warning: lay 1'
+mv out warned
+expect_exit 0 python3 -c '
+import os, subprocess, sys
+reader, writer = os.pipe()
+os.close(reader)
+sys.exit(subprocess.call(sys.argv[1:], stderr=writer))' "$PROGRAM" cuffs.json
+cmp out warned
+
 expect_exit 0 "$PROGRAM" --help
 expect_text out usage
