@@ -581,3 +581,113 @@ test "a lay just under half used is warned of, unless it has one ply" with scena
       == CommandResult { stdout, stderr: warning(1) }
   })
 }
+
+test "one sample doesn't take away the other pieces' plies" with scenarios {
+  input = """
+    \{"cloth": \{"width_mm": 100, "direction": "one_way"}, "margin_mm": 0,
+     "table": \{"length_mm": 240, "end_mm": 20, "max_plies": 10}, "pieces": [
+      \{"name": "cuff", "quantity": 20, "hand": "left_only", "grain": "lengthwise",
+       "outline": [[0, 0], [100, 0], [100, 100], [0, 100]]},
+      \{"name": "sample", "quantity": 1, "hand": "left_only", "grain": "lengthwise",
+       "outline": [[0, 0], [150, 0], [150, 100], [0, 100]]}]}
+    """
+
+  stdout = """
+    Bounding boxes  2590 mm
+    Nested          2590 mm
+    Saved              0 mm  (0.0%)
+
+    Lay 1: 240 mm, 10 plies
+    #  Piece  Along (mm)  Across (mm)  Turn  Mirrored
+    1  cuff       20-120        0-100     0  no
+    2  cuff      120-220        0-100     0  no
+
+    Lay 2: 190 mm, 1 ply
+    #  Piece   Along (mm)  Across (mm)  Turn  Mirrored
+    1  sample      20-170        0-100     0  no
+
+    """
+
+  with_tool(() => {
+    expect run_command("-", input: input) == CommandResult { stdout }
+  })
+}
+
+test "a tied quantity that's just a tenth of the largest is passed over" with scenarios {
+  input = """
+    \{"cloth": \{"width_mm": 100, "direction": "one_way"}, "margin_mm": 0,
+     "table": \{"length_mm": 240, "end_mm": 20, "max_plies": 50}, "pieces": [
+      \{"name": "cuff", "quantity": 20, "hand": "left_only", "grain": "lengthwise",
+       "outline": [[0, 0], [100, 0], [100, 100], [0, 100]]},
+      \{"name": "yoke", "quantity": 10, "hand": "left_only", "grain": "lengthwise",
+       "outline": [[0, 0], [150, 0], [150, 100], [0, 100]]},
+      \{"name": "sample", "quantity": 2, "hand": "left_only", "grain": "lengthwise",
+       "outline": [[0, 0], [120, 0], [120, 100], [0, 100]]}]}
+    """
+
+  stdout = """
+    Bounding boxes  4620 mm
+    Nested          4620 mm
+    Saved              0 mm  (0.0%)
+
+    Lay 1: 240 mm, 10 plies
+    #  Piece  Along (mm)  Across (mm)  Turn  Mirrored
+    1  cuff       20-120        0-100     0  no
+    2  cuff      120-220        0-100     0  no
+
+    Lay 2: 190 mm, 10 plies
+    #  Piece  Along (mm)  Across (mm)  Turn  Mirrored
+    1  yoke       20-170        0-100     0  no
+
+    Lay 3: 160 mm, 2 plies
+    #  Piece   Along (mm)  Across (mm)  Turn  Mirrored
+    1  sample      20-140        0-100     0  no
+
+    """
+
+  with_tool(() => {
+    expect run_command("-", input: input) == CommandResult { stdout }
+  })
+}
+
+test "a tied quantity that's over a tenth of the largest sets the plies" with scenarios {
+  input = """
+    \{"cloth": \{"width_mm": 100, "direction": "one_way"}, "margin_mm": 0,
+     "table": \{"length_mm": 940, "end_mm": 20, "max_plies": 50}, "pieces": [
+      \{"name": "cuff", "quantity": 19, "hand": "left_only", "grain": "lengthwise",
+       "outline": [[0, 0], [100, 0], [100, 100], [0, 100]]},
+      \{"name": "band", "quantity": 2, "hand": "left_only", "grain": "lengthwise",
+       "outline": [[0, 0], [850, 0], [850, 100], [0, 100]]}]}
+    """
+
+  stdout = """
+    Bounding boxes  3800 mm
+    Nested          3800 mm
+    Saved              0 mm  (0.0%)
+
+    Lay 1: 940 mm, 2 plies
+    #  Piece  Along (mm)  Across (mm)  Turn  Mirrored
+    1  cuff       20-120        0-100     0  no
+    2  cuff      120-220        0-100     0  no
+    3  cuff      220-320        0-100     0  no
+    4  cuff      320-420        0-100     0  no
+    5  cuff      420-520        0-100     0  no
+    6  cuff      520-620        0-100     0  no
+    7  cuff      620-720        0-100     0  no
+    8  cuff      720-820        0-100     0  no
+    9  cuff      820-920        0-100     0  no
+
+    Lay 2: 890 mm, 2 plies
+    #  Piece  Along (mm)  Across (mm)  Turn  Mirrored
+    1  band       20-870        0-100     0  no
+
+    Lay 3: 140 mm, 1 ply
+    #  Piece  Along (mm)  Across (mm)  Turn  Mirrored
+    1  cuff       20-120        0-100     0  no
+
+    """
+
+  with_tool(() => {
+    expect run_command("-", input: input) == CommandResult { stdout }
+  })
+}

@@ -20,6 +20,14 @@ test described {
   [1001], 500           => "500 x [0, 0], 1 x [0]"
 }
 
+test "a sample outfit gets a round of its own" {
+  outfit = [1, 1, 1, 1, 1, 2, 1, 1, 1, 1, 1, 1, 2]
+  quantities = [1, 40, 50].flat_map(count => outfit.map(pieces => Quantity(count * pieces)))
+  rounds = of(Job(on_table(bars(quantities), 6000, 20, 50)))
+  expect rounds.map(round => (Int(round.plies), Int(round.outlines.size)))
+    == [(40, 30), (10, 15), (1, 15)]
+}
+
 test "without a table, there's one round of one ply" {
   expect of(Job(bars([2, 2]))) == [Round { plies: 1, outlines: [0, 0, 1, 1] }]
 }
