@@ -1,5 +1,5 @@
 import ./order { Order, Quantity }
-import ./samples { bar, on_table, order_of }
+import ./samples { Few, bar, on_table, order_of }
 
 fn bars(quantities: [Quantity]) -> Order {
   order_of(10, :one_way, quantities.map(quantity => bar(quantity, 1)))
@@ -46,4 +46,22 @@ test "the rounds add up to the order, and each has fewer plies than the last" (
     expect round.plies <= if i == 0 { max_plies } else { rounds[i - 1].plies - 1 }
     expect not round.outlines.is_empty()
   }
+}
+
+fn first_plies(quantities: [Quantity], max_plies: Plies) -> Plies {
+  of(Job(on_table(bars(quantities), 10, 0, max_plies)))[0].plies
+}
+
+type Bulk = u16 where 10 <= it <= 7000
+
+// Each kind is ordered again as a sample, so the samples tie with the bulk for most kinds.
+test "samples of up to a tenth of an order don't change its first round's plies" (
+  outfit: [Few; 5],
+  sample_count: Few,
+  bulk: Bulk,
+  max_plies: Plies,
+) {
+  small = outfit.map(pieces => Quantity(pieces * sample_count))
+  large = small.map(quantity => Quantity(quantity * bulk))
+  expect first_plies(small + large, max_plies) == first_plies(large, max_plies)
 }

@@ -150,7 +150,8 @@ def rounds_of(order):
     max_plies = order["table"]["max_plies"] if "table" in order else 1
     outlines = collections.Counter()
     while owed:
-        plies = min(*statistics.multimode(owed.values()), max_plies)
+        tied = statistics.multimode(owed.values())
+        plies = min(max_plies, *(quantity for quantity in tied if quantity > Fraction(max(tied), 10)))
         outlines += {(name, plies): left // plies for name, left in owed.items()}
         owed = {name: left % plies for name, left in owed.items() if left % plies}
     return outlines
