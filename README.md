@@ -65,11 +65,14 @@ An order may also have a table, with all of these fields, though `spread` may be
 | `spread` | `face_up`, as it is if it's left out, or `zigzag` for every lay that can have it. |
 
 The order is planned in rounds. A round's plies are the quantity still owed that most kinds of piece
-share, the smaller on a tie, and at most `max_plies`. It draws each piece as many whole times as its
-plies go into what's owed, and nests those outlines in lays, aiming for the least cloth and then the
-fewest lays. The old method gets the same rounds, and its columns, longest first, each go into the
-first lay with room. Both reported lengths are totals over all plies. On the table above, the example
-at ten times its quantities begins:
+share, and at most `max_plies`. A tie goes to the smallest that's more than a tenth of the largest of
+those tied. Small quantities that most kinds share can still take away plies: two samples of one each,
+beside 500 of a third piece, make every lay a single ply.
+
+A round draws each piece as many whole times as its plies go into what's owed, and nests those outlines
+in lays, aiming for the least cloth and then the fewest lays. The old method gets the same rounds, and
+its columns, longest first, each go into the first lay with room. Both reported lengths are totals over
+all plies. On the table above, the example at ten times its quantities begins:
 
     Bounding boxes  59600 mm
     Nested          45080 mm

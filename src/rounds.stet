@@ -23,12 +23,16 @@ pub fn of(job: Job) -> List<Round> {
   rounds
 }
 
-// The quantity, other than 0, that most kinds share. A tie goes to the smaller.
+// The quantity, other than 0, that most kinds share. A tie goes to the smallest that's more than a
+// tenth of the largest, so that a sample doesn't set the plies for the bulk.
 fn commonest(owed: [Int]) -> Int? {
   var kinds = Map<Int, Int>()
   for quantity in owed {
     if quantity > 0 { kinds.increment(quantity) }
   }
 
-  kinds.entry_list().min_by(entry => (-entry.value, entry.key))?.key
+  most = try kinds.values().max()
+  tied = kinds.keys().filter(quantity => kinds.get(quantity) == most)
+  largest = try tied.max()
+  tied.filter(quantity => 10 * quantity > largest).min()
 }
