@@ -1,7 +1,9 @@
 import ./legacy { Legacy, Spot }
 import ./order { Piece }
 import ./outline
-import ./samples { Sample, SmallTable, bar, hook, on_table, order_of, piece, with_zigzag }
+import ./samples {
+  Sample, SmallTable, bar, copies_of, fronts, hook, on_table, order_of, piece, with_zigzag,
+}
 
 test "the old method leaves a piece's whole box to it" {
   expect Plan(order_of(20, :two_way, [hook(2)])).boxed[0].layout.length == 6
@@ -100,4 +102,19 @@ test "asking for zigzag changes no lay of either method" (
   (face_up, zigzag) = (Plan(order, effort), Plan(with_zigzag(order), effort))
   expect zigzag.nested == face_up.nested and zigzag.boxed == face_up.boxed
   expect (zigzag.nested_mm(), zigzag.boxed_mm()) == (face_up.nested_mm(), face_up.boxed_mm())
+}
+
+fn cloth_and_lays(order: Order) -> (Int, Int) {
+  plan = Plan(order)
+  (plan.nested_mm(), plan.nested.size)
+}
+
+test "short lays that fit the table together are one lay" {
+  expect cloth_and_lays(on_table(fronts(160), 6000, 20, 8)) == (37_920, 1)
+  expect cloth_and_lays(on_table(fronts(1600), 6000, 20, 8)) == (378_880, 9)
+}
+
+test "lays are joined even where that saves no cloth" {
+  (_, count) = cloth_and_lays(on_table(copies_of("trouser back, left", 200, 900), 20_000))
+  expect count == 7
 }

@@ -33,6 +33,18 @@ pub fn job_of(width_mm: ClothWidth, direction: Direction, pieces: [Piece]) -> Jo
   Job(order_of(width_mm, direction, pieces))
 }
 
+const outfits: [u8] = embed "../examples/outfits.json"
+
+// Copies of one of the example's pieces, on one-way cloth.
+pub fn copies_of(name: Str, quantity: Quantity, width_mm: ClothWidth = 1400) -> Order {
+  example = order.read(outfits)
+  named = example.pieces.first_where(piece => piece.name == name) else panic("no such piece")
+  cloth = Cloth { width_mm, direction: :one_way }
+  Order { ..example, cloth, pieces: [Piece { ..named, quantity }] }
+}
+
+pub fn fronts(quantity: Quantity) -> Order { copies_of("trouser front, left", quantity) }
+
 pub fn on_table(
   order: Order,
   length_mm: TableLength,
