@@ -123,6 +123,7 @@ pub table Fault  | description: Str {
   out_of_order   | "doesn't list its pieces in order along the roll"
   bare_stretch   | "leaves a stretch of the roll bare"
   overlap        | "has two pieces that overlap"
+  joinable       | "has two lays that would fit the table together"
 }
 
 pub fn Layout.find_fault(self, job: Job) -> Fault? {

@@ -73,6 +73,7 @@ pub spec fn are_sound(job: Job, lays: [Lay]) -> Bool {
     and (every lay in lays {
       is_sound(job, lay.layout) and is_in_order(lay.layout.placements)
     })
+    and cannot_be_joined(job, lays)
 }
 
 // Without a table, everything is cut from one length of cloth.
@@ -90,6 +91,17 @@ spec fn has_ordered_quantities(job: Job, lays: [Lay]) -> Bool {
   }
 }
 
+// Two lays that could be spread as one would waste two ends on every ply, and the cutter's time.
+spec fn cannot_be_joined(job: Job, lays: [Lay]) -> Bool {
+  table = job.order.table else return true
+  every j in 0..lays.size {
+    every i in 0..j {
+      together = ply_mm(job, lays[i].layout) + ply_mm(job, lays[j].layout) - 2 * table.end_mm
+      lays[i].plies != lays[j].plies or together > table.length_mm
+    }
+  }
+}
+
 // The check.
 
 pub fn find_fault(job: Job, lays: [Lay]) -> Fault? {
@@ -101,6 +113,7 @@ pub fn find_fault(job: Job, lays: [Lay]) -> Fault? {
     if lay.layout.find_fault(job) is some(fault) { return fault }
   }
 
+  if any_joinable(job, lays) { return :joinable }
   none
 }
 
@@ -122,4 +135,26 @@ fn any_off_table(job: Job, lays: [Lay]) -> Bool {
 
   table = job.order.table else return lays.size != 1 or lays[0].plies != 1
   lays.any(lay => lay.length_mm(job) > table.length_mm or lay.plies > table.max_plies)
+}
+
+fn any_joinable(job: Job, lays: [Lay]) -> Bool {
+  claim result == not cannot_be_joined(job, lays)
+
+  table = job.order.table else return false
+  var shortest = Map<Plies, Size>()  // which lay so far is the shortest, for each number of plies
+  for at, lay in lays {
+    invariant every plies, i in shortest { i < at and lays[i].plies == plies }
+    invariant every i in 0..at {
+      shortest.get(lays[i].plies) is some(k) and lays[k].layout.length <= lays[i].layout.length
+    }
+
+    if shortest.get(lay.plies) is some(i) {
+      if job.lay_mm(lays[i].layout.length + lay.layout.length) <= table.length_mm { return true }
+      if lays[i].layout.length <= lay.layout.length { continue }
+    }
+
+    shortest[lay.plies] = at
+  }
+
+  false
 }

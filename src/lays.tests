@@ -31,6 +31,13 @@ test "a lay has to fit the table with both of its ends, and in its plies" {
   expect cloth_mm(job, [hooks(job, 2, 2)]) == 148
 }
 
+test "two lays of the same plies that would fit the table together are a fault" {
+  (end_mm, spare_mm) = (each(0, 7), each(-1, 0))
+  job = Job(on_table(order_of(20, :two_way, [hook(12)]), 90 + 2 * end_mm + spare_mm, end_mm, 2))
+  expect find_fault(job, [hooks(job, 2, 2), hooks(job, 2, 2), hooks(job, 2), hooks(job, 1, 2)])
+    == if spare_mm == 0 { :joinable } else { none }
+}
+
 test "without a table, there's one lay of one ply" {
   job = job_of(20, :two_way, [hook(2)])
   expect find_fault(job, [hooks(job, 1, 2)]) == :off_table

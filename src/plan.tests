@@ -1,3 +1,4 @@
+import random
 import ./legacy { Legacy, Spot }
 import ./order { Piece }
 import ./outline
@@ -117,4 +118,10 @@ test "short lays that fit the table together are one lay" {
 test "lays are joined even where that saves no cloth" {
   (_, count) = cloth_and_lays(on_table(copies_of("trouser back, left", 200, 900), 20_000))
   expect count == 7
+}
+
+test "many copies of a few garments get a plan on any table" (seed: u64) {
+  var rng = random.new(seed)
+  order = samples.on_random_table(samples.random_garments(edit rng), edit rng)
+  _ = Plan(order, Effort { tries: 60, seed })
 }

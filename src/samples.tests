@@ -108,6 +108,21 @@ pub fn Sample.order_on(self, table: SmallTable) -> Order {
   on_table(@order(), table.room_mm + 2 * table.end_mm, table.end_mm, table.max_plies)
 }
 
+// Many copies of a few of the example's pieces, on a coarse grid.
+pub fn random_garments(edit rng: random.Rng) -> Order {
+  var pieces = order.read(outfits).pieces
+  rng.shuffle(edit pieces)
+  pieces.truncate(1 + rng.below(3))
+  for edit piece in pieces { piece.quantity = Quantity(1 + rng.below(60)) }
+  cloth = Cloth { width_mm: 900 + rng.below(700), direction: Direction.all[rng.below(2)] }
+  Order { cloth, margin_mm: 3, cell_mm: 25, pieces }
+}
+
+// Any of the example's pieces fits it.
+pub fn on_random_table(order: Order, edit rng: random.Rng) -> Order {
+  on_table(order, 1300 + rng.below(7000), 10 * rng.below(3), 1 + rng.below(3))
+}
+
 // Coordinates, cells and margins each cover their whole range, but in proportion to one another, so
 // that the mask stays within 60 cells each way. The outline may cross itself.
 pub fn random_pattern(edit rng: random.Rng) -> Pattern {
