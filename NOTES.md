@@ -18,6 +18,9 @@ None.
 10. An order that doesn't ask for zigzag has only face-up lays, and its answer doesn't mention a spread.
 11. I'm warned of exactly the nested lays that have several plies and whose outlines cover under half of
     the cloth between their ends. A warning never changes the plan or the exit code.
+12. No plan has two lays with the same plies that would fit the table together.
+13. The same order, tries and seed give the same plan on any number of cores. With the same seed, more
+    tries never need more cloth.
 
 ## Other rules
 - The old module packs its boxes in columns across the cloth, longest first, each in the first column
@@ -54,8 +57,6 @@ None.
 - A warning goes by the cloth's whole width. Warnings follow the layout, and there are none if it
   couldn't all be written.
 - Lengths are whole cells, and a strip at the cloth's far edge that's narrower than a cell is unused.
-- The same order, tries and seed give the same layout on any number of cores. With the same seed,
-  more tries never need more cloth.
 - Without `--tries`, it tries 60,000 orders divided by the number of pieces to cut, but from 4 to 2,000.
   With a table, that counts the outlines of all the rounds, and each round gets all of the tries.
 - Pieces are numbered by where their masks start along the roll. The report's ranges are the

@@ -70,9 +70,13 @@ those tied. Small quantities that most kinds share can still take away plies: tw
 beside 500 of a third piece, make every lay a single ply.
 
 A round draws each piece as many whole times as its plies go into what's owed, and nests those outlines
-in lays, aiming for the least cloth and then the fewest lays. The old method gets the same rounds, and
-its columns, longest first, each go into the first lay with room. Both reported lengths are totals over
-all plies. On the table above, the example at ten times its quantities begins:
+in lays, aiming for the least cloth and then the fewest lays. Two of them are joined end to end if
+their lengths, added, less twice `end_mm`, fit the table. That goes whatever the spread, so a joined
+lay may have to be face up.
+
+The old method gets the same rounds, and its columns, longest first, each go into the first lay with
+room. Both reported lengths are totals over all plies. On the table above, the example at ten times
+its quantities begins:
 
     Bounding boxes  59600 mm
     Nested          45080 mm
@@ -129,6 +133,7 @@ It's proved that a method's lays, old or nested, pass exactly when:
 - counting every ply, every piece is there in the ordered quantity, and nothing else is;
 - each lay, with its ends, is no longer than the table, and has no more plies than it allows. Without
   a table, there's one lay of one ply, with no ends;
+- no two lays with the same plies would fit the table together;
 - no two masks share a cell, and each is within the cloth's width and clear of its lay's ends;
 - apart from its ends, no lay has a bare stretch before, between or after its pieces' boxes;
 - each piece is mirrored and turned only as its hand, its grain and the cloth allow;
@@ -189,4 +194,5 @@ legacy/ is the old C module, which runs in a sandbox, behind src/legacy.stet. sr
 the rules for a mask and their check, src/layout.stet those for a layout, and src/lays.stet those for
 all the lays together, and for how each is spread. src/outline.stet carries them over to the lines that
 are cut. src/rounds.stet chooses the plies, src/boxes.stet makes the old method's lays, src/slide.stet
-and src/search.stet do the nesting, and src/plan.stet joins them.
+and src/search.stet do the nesting, src/joining.stet puts short layouts end to end, and src/plan.stet
+makes a plan of it all.

@@ -1,5 +1,6 @@
 // The old method's layout, which is the one to beat.
 import ./job { Job }
+import ./joining
 import ./layout { Layout, Placement }
 import ./lays { Lay }
 import ./legacy { Bounds, Legacy }
@@ -18,34 +19,14 @@ pub fn lays_for(job: Job, round: Round) -> List<Lay> {
 
   // Moving the columns would hide an overlap or a bare stretch between them.
   if packed.find_fault(job) is some(fault) { fail fault }
-  layouts = if job.order.table is none { [packed] } else { divided(job, packed) }
-  layouts.map(layout => Lay { plies: round.plies, layout })
+  if job.order.table is none { return [Lay { plies: round.plies, layout: packed }] }
+  joining.joined(job, columns(job, packed)).map(layout => Lay { plies: round.plies, layout })
 }
 
-// Puts the columns, longest first, each in the first lay with room.
-fn divided(job: Job, packed: Layout) -> List<Layout> {
-  columns = packed.placements
+fn columns(job: Job, packed: Layout) -> List<Layout> {
+  packed.placements
     .chunks_by(placement => placement.x)
-    .map(boxes => { Layout.of(job, moved_to(0, boxes)) })
-
-  var layouts = List<Layout>()
-  for alike in columns.sorted_by(column => -column.length).chunks_by(column => column.length) {
-    var at = 0  // A lay that's too full for one of these is too full for the next.
-    for column in alike {
-      while at < layouts.size and layouts[at].length + column.length > job.room() { at += 1 }
-      if at == layouts.size { layouts.push(Layout { placements: [], length: 0 }) }
-
-      edit chosen = layouts[at]
-      chosen.placements.append(moved_to(chosen.length, column.placements))
-      chosen.length += column.length
-    }
-  }
-
-  layouts
-}
-
-fn moved_to(x: Size, column: [Placement]) -> List<Placement> {
-  column.map(placement => Placement { ..placement, x })
+    .map(boxes => Layout.of(job, boxes.map(placement => Placement { ..placement, x: 0 })))
 }
 
 fn pack(job: Job, copies: [Size]) -> Layout {

@@ -3,6 +3,7 @@
 import parallel
 import random
 import ./job { Job }
+import ./joining
 import ./layout { Layout }
 import ./lays { Lay }
 import ./rounds { Round }
@@ -27,8 +28,15 @@ type Attempt { recipe: Recipe, outcome: Outcome }
 // after that, since it leaves more for the next change to use.
 fn Attempt.cost(self, job: Job) -> (Int, Int, Int, Int) {
   count = @outcome.lays.size
-  cloth_mm = @outcome.length * job.order.cell_mm + count * 2 * job.end_mm()
+  cloth_mm = @outcome.lengths.sum() * job.order.cell_mm + count * 2 * job.end_mm()
   (cloth_mm, count, -@recipe.room, @outcome.reach)
+}
+
+// The cloth in one ply of every lay, and the number of lays, once those that fit together are
+// joined.
+fn joined_cost(job: Job, lengths: [Int]) -> (Int, Int) {
+  count = joining.lay_count(job, lengths)
+  (lengths.sum() * job.order.cell_mm + count * 2 * job.end_mm(), count)
 }
 
 // Returns each round's lays.
@@ -36,23 +44,32 @@ pub fn nest(job: Job, rounds: [Round], effort: Effort) -> List<List<Lay>> {
   tries = effort.tries else usual_tries(rounds.sum(round => round.outlines.size))
   shapes = List.filled_by(job.masks.size, piece => shape.all_of(job, piece))
   rounds.map(round => {
-    outcome = best_outcome(job, shapes, round.outlines, tries, effort.seed)
-    outcome.lays.map(placements => Lay { plies: round.plies, layout: Layout.of(job, placements) })
+    found = finalists(job, shapes, round.outlines, tries, effort.seed)
+    best = found.min_by(outcome => joined_cost(job, outcome.lengths)) else panic("one was tried")
+    layouts = joining.joined(job, best.lays.map(placements => Layout.of(job, placements)))
+    layouts.map(layout => Lay { plies: round.plies, layout })
   })
 }
 
 // Tries a few sorted orders, and then small changes to the best so far. Each round starts from the
 // seed, or more tries in one would change the next, perhaps for the worse.
-fn best_outcome(
+//
+// The best comes first in the result. An earlier outcome may still join into fewer lays, so one is
+// kept for each set of lengths that matched or beat the best before it. More tries only add to
+// those.
+fn finalists(
   job: Job,
   shapes: [List<Shape>],
   outlines: [Size],
   tries: Tries,
   seed: u64,
-) -> Outcome {
+) -> List<Outcome> {
   starts = sorted_orders(outlines, shapes).map(steps => Recipe { steps, room: job.room() })
   least_room = longest_shape(outlines, shapes)
-  var best = best_of(job, shapes, starts.first_items(tries)), rng = random.new(seed)
+  var kept = Map<List<Int>, Outcome>(), rng = random.new(seed)
+  first = attempted(job, shapes, starts.first_items(tries))
+  for attempt in first { kept[attempt.outcome.lengths.sorted()] = attempt.outcome }
+  var best = best_of(job, first)
   for done in starts.size..tries by batch_size {
     var recipes = List<Recipe>()
     for _ in 0..min(batch_size, tries - done) {
@@ -66,11 +83,13 @@ fn best_outcome(
     }
 
     // Taking ties lets the search drift to orders that can be improved.
-    challenger = best_of(job, shapes, recipes)
-    if challenger.cost(job) <= best.cost(job) { best = challenger }
+    var challengers = attempted(job, shapes, recipes)
+    challengers.retain(attempt => attempt.cost(job) <= best.cost(job))
+    for attempt in challengers { kept[attempt.outcome.lengths.sorted()] = attempt.outcome }
+    if not challengers.is_empty() { best = best_of(job, challengers) }
   }
 
-  best.outcome
+  [best.outcome] + kept.values()
 }
 
 fn longest_shape(outlines: [Size], shapes: [List<Shape>]) -> Int {
@@ -82,11 +101,13 @@ fn longest_shape(outlines: [Size], shapes: [List<Shape>]) -> Int {
   longest
 }
 
-fn best_of(job: Job, shapes: [List<Shape>], recipes: [Recipe]) -> Attempt {
-  attempts = parallel.map(recipes, recipe => {
+fn attempted(job: Job, shapes: [List<Shape>], recipes: [Recipe]) -> List<Attempt> {
+  parallel.map(recipes, recipe => {
     Attempt { recipe, outcome: slide.lay_out(shapes, job.width(), recipe.room, recipe.steps) }
   })
+}
 
+fn best_of(job: Job, attempts: [Attempt]) -> Attempt {
   attempts.min_by(attempt => attempt.cost(job)) else panic("there's always an order to try")
 }
 

@@ -1,3 +1,4 @@
+import random
 import ./order { Order, Piece, Quantity }
 import ./samples { Sample, SmallTable, bar, job_of, on_table, order_of, piece }
 
@@ -64,6 +65,14 @@ test "a seed repeats its layout, and more tries never need more cloth" (
     expect nested(job, Effort { tries, seed }) == found
     expect cloth_mm(job, Effort { tries: tries + more, seed }) <= lays.cloth_mm(job, found)
   }
+}
+
+test "more tries never need more cloth for many copies of a few garments" (seed: u64) {
+  var rng = random.new(seed)
+  job = Job(samples.on_random_table(samples.random_garments(edit rng), edit rng))
+  expect [45, 30, 21, 12, 7, 4, 2, 1]
+    .map(tries => cloth_mm(job, Effort { tries, seed }))
+    .is_sorted()
 }
 
 expect [1, 30, 3000, 1_000_000].map(count => usual_tries(count)) == [2000, 2000, 20, 4]

@@ -11,7 +11,7 @@ pub data Step { piece: Size, shape: Size? = none, closes_lays: Bool = false }
 
 pub data Outcome {
   lays: List<List<Placement>>,  // each measured from its own start
-  length: Int,                  // the sum of the lays' lengths
+  lengths: List<Int>,           // the cells in each lay
   // The sum of the lanes' ends. Of two layouts of one length, the one with less is nearer to
   // shrinking.
   reach: Int,
@@ -54,7 +54,7 @@ pub fn lay_out(shapes: [List<Shape>], width: Size, room: Int, steps: [Step]) -> 
     lengths[lay] = max(lengths[lay], x + shape.along)
   }
 
-  Outcome { lays, length: lengths.sum(), reach: lanes.sum(lane => lane.end()) }
+  Outcome { lays, lengths, reach: lanes.sum(lane => lane.end()) }
 }
 
 // The fit whose centre is furthest back. A tie goes to the earlier shape, and then to the lower y.

@@ -24,7 +24,7 @@ test "a piece goes into a gap that's closed on all sides" {
   cup = piece("cup", 2, [(0, 0), (4, 0), (4, 2), (3, 2), (3, 1), (1, 1), (1, 2), (0, 2)])
   outcome = laid(job_of(20, :one_way, [cup, bar(1, 2)]), [0, 0, 1])
   expect places(outcome) == [(0, 0, 0), (4, 0, 0), (1, 1, 0)]
-  expect (outcome.length, outcome.reach) == (8, 16)
+  expect outcome.lengths == [8] and outcome.reach == 16
 }
 
 test "a step can name its shape" {
@@ -42,7 +42,7 @@ test "a piece that doesn't fit a lay starts another, and a later one goes back" 
   outcome = laid(Job(on_table(order_of(20, :one_way, [hook(2), bar(1, 4)]), 50)), [0, 0, 1])
   expect outcome.lays.map(lay => lay.size) == [2, 1]
   expect places(outcome) == [(0, 0, 0), (1, 1, 0), (0, 0, 0)]
-  expect outcome.length == 8
+  expect outcome.lengths == [5, 3]
 }
 
 test "poses that are too long for the table aren't tried" {
