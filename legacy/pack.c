@@ -34,10 +34,11 @@ static cut_status choose_turns(const cut_box *boxes, size_t count, int64_t cloth
 /* A column is as long as its first box, and no later box is longer. */
 static void fill_columns(const laid_box *laid, size_t count, int64_t cloth_width, column *columns,
                          cut_spot *spots) {
-  size_t column_count = 0;
+  size_t column_count = 0, at = 0;
   int64_t end = 0;
   for (size_t i = 0; i < count; i++) {
-    size_t at = 0;
+    /* The columns that were too full for the last box are too full for any but a narrower one. */
+    if (i > 0 && laid[i].width < laid[i - 1].width) at = 0;
     while (at < column_count && columns[at].used_width + laid[i].width > cloth_width) at++;
     if (at == column_count) {
       columns[column_count++] = (column){end, 0};
