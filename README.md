@@ -181,6 +181,8 @@ don't say that a run ends, or that it ends with a plan.
 - That exactly the wasteful lays are warned of, in every format. Their areas are measured again from the
   printed outlines.
 - That a table doesn't make large orders much slower (test/large.py).
+- That ten times the pieces, of the same kinds, take at most twenty times as long (test/growth.py, and
+  slow/huge.py for the example at 10,000 times its quantities).
 - That a seed repeats its layout, on 1 to 13 cores (test/cores.sh), and that more tries never need
   more cloth.
 - Reading the order, refusing a bad one, and the exit codes.

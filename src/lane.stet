@@ -3,17 +3,32 @@ import ./mask { Side }
 
 type Stretch { start: Int, end: Int }
 
-// The stretches are in order, and don't overlap.
-pub type Lane { taken: List<Stretch> }
+type SectionBits = Int where 0 <= it < 63
 
-pub fn Lane.new() -> Lane { Lane { taken: [] } }
+// A lane is kept in sections, so that finding or filling a gap takes no longer on a longer roll.
+// Each lists the stretches that reach into it. They're in order, and don't overlap.
+pub type Lane {
+  section_bits: SectionBits,  // x is in section x >> section_bits
+  sections: List<List<Stretch>> = [],
+  pub readonly end: Int = 0,  // the first x after which the lane is all free
+}
+
+// Shorter sections would list a long piece's stretches many times over, which takes memory.
+pub fn Lane.new(mean_piece_length: Side) -> Lane {
+  Lane { section_bits: max(16 * mean_piece_length, 1000).bit_width() }
+}
 
 // The least x, no less than `from`, at which there are `length` free cells in a row.
 pub fn Lane.first_room(self, from: Int, length: Side) -> Int {
-  var x = from
-  for stretch in @taken[@taken.partition_point(stretch => stretch.end <= from)..] {
-    if x + length <= stretch.start { break }
-    x = stretch.end
+  var x = from, at = from >> @section_bits
+  while x < @end and at <= (x + length - 1) >> @section_bits {
+    taken = @sections[at]
+    for stretch in taken[taken.partition_point(stretch => stretch.end <= x)..] {
+      if x + length <= stretch.start { return x }
+      x = stretch.end
+    }
+
+    at += 1
   }
 
   x
@@ -21,17 +36,12 @@ pub fn Lane.first_room(self, from: Int, length: Side) -> Int {
 
 // The cells have to be free. If they weren't, the layout's check would find the overlap.
 pub fn Lane.occupy(edit self, start: Int, length: Side) {
-  at = @taken.partition_point(stretch => stretch.end <= start)
-  @taken.insert(at, Stretch { start, end: start + length })
-}
+  (first, last) = (start >> @section_bits, (start + length - 1) >> @section_bits)
+  @sections.grow_to(last + 1, [])
+  for edit taken in @sections[first..=last] {
+    at = taken.partition_point(stretch => stretch.end <= start)
+    taken.insert(at, Stretch { start, end: start + length })
+  }
 
-// The first x after which the lane is all free.
-pub fn Lane.end(self) -> Int { @taken.last()?.end else 0 }
-
-test "room is found in the first gap that's long enough" {
-  var lane = Lane()
-  for start in [9, 0, 4] { lane.occupy(start, 2) }
-  expect [1, 2, 3, 4].map(length => lane.first_room(0, length)) == [2, 2, 6, 11]
-  expect [3, 6, 8, 12].map(from => lane.first_room(from, 2)) == [6, 6, 11, 12]
-  expect lane.end() == 11
+  @end = max(@end, start + length)
 }

@@ -24,7 +24,8 @@ type Limits { room: Int, closed: [Int] }
 
 // shapes[piece] lists that piece's shapes, which all fit in the width and the room.
 pub fn lay_out(shapes: [List<Shape>], width: Size, room: Int, steps: [Step]) -> Outcome {
-  var lanes = List.filled_by(width, _ => Lane())
+  mean_length = steps.sum(step => Int(shapes[step.piece][0].along)) / steps.size
+  var lanes = List.filled(width, Lane(mean_length))
 
   // For each piece, shape and y, an x before which it's known not to fit. The cloth only fills up,
   // so the next copy can start from there, and no shape passes over the roll more than once.
@@ -54,7 +55,7 @@ pub fn lay_out(shapes: [List<Shape>], width: Size, room: Int, steps: [Step]) -> 
     lengths[lay] = max(lengths[lay], x + shape.along)
   }
 
-  Outcome { lays, lengths, reach: lanes.sum(lane => lane.end()) }
+  Outcome { lays, lengths, reach: lanes.sum(lane => lane.end) }
 }
 
 // The fit whose centre is furthest back. A tie goes to the earlier shape, and then to the lower y.
