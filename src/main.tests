@@ -691,3 +691,90 @@ test "a tied quantity that's over a tenth of the largest sets the plies" with sc
     expect run_command("-", input: input) == CommandResult { stdout }
   })
 }
+
+test "a short layout is repeated where sliding every copy takes more cloth" with scenarios {
+  input = """
+    \{"cloth": \{"width_mm": 250, "direction": "one_way"}, "margin_mm": 0, "cell_mm": 50, "pieces": [
+      \{"name": "gusset", "quantity": 4, "hand": "left_only", "grain": "lengthwise",
+       "outline": [[0, 0], [100, 0], [100, 50], [200, 50], [200, 150], [100, 150],
+         [100, 100], [50, 100], [50, 50], [0, 50]]}]}
+    """
+
+  stdout = """
+    Bounding boxes  800 mm
+    Nested          400 mm
+    Saved           400 mm  (50.0%)
+
+    #  Piece   Along (mm)  Across (mm)  Turn  Mirrored
+    1  gusset       0-200        0-150     0  no
+    2  gusset       0-200      100-250     0  no
+    3  gusset     200-400        0-150     0  no
+    4  gusset     200-400      100-250     0  no
+
+    """
+
+  with_tool(() => {
+    expect run_command("-", input: input) == CommandResult { stdout }
+  })
+}
+
+test "the repeats of a short layout share a lay" with scenarios {
+  input = """
+    \{"cloth": \{"width_mm": 250, "direction": "one_way"}, "margin_mm": 0,
+     "table": \{"length_mm": 440, "end_mm": 20, "max_plies": 3}, "cell_mm": 50, "pieces": [
+      \{"name": "gusset", "quantity": 12, "hand": "left_only", "grain": "lengthwise",
+       "outline": [[0, 0], [100, 0], [100, 50], [200, 50], [200, 150], [100, 150],
+         [100, 100], [50, 100], [50, 50], [0, 50]]}]}
+    """
+
+  stdout = """
+    Bounding boxes  2640 mm
+    Nested          1320 mm
+    Saved           1320 mm  (50.0%)
+
+    Lay 1: 440 mm, 3 plies
+    #  Piece   Along (mm)  Across (mm)  Turn  Mirrored
+    1  gusset      20-220        0-150     0  no
+    2  gusset      20-220      100-250     0  no
+    3  gusset     220-420        0-150     0  no
+    4  gusset     220-420      100-250     0  no
+
+    """
+
+  with_tool(() => {
+    expect run_command("-", input: input) == CommandResult { stdout }
+  })
+}
+
+test "a repeat that's a millimetre too long for a lay starts another" with scenarios {
+  input = """
+    \{"cloth": \{"width_mm": 250, "direction": "one_way"}, "margin_mm": 0,
+     "table": \{"length_mm": 639, "end_mm": 20, "max_plies": 1}, "cell_mm": 50, "pieces": [
+      \{"name": "gusset", "quantity": 6, "hand": "left_only", "grain": "lengthwise",
+       "outline": [[0, 0], [100, 0], [100, 50], [200, 50], [200, 150], [100, 150],
+         [100, 100], [50, 100], [50, 50], [0, 50]]}]}
+    """
+
+  stdout = """
+    Bounding boxes  1320 mm
+    Nested           680 mm
+    Saved            640 mm  (48.4%)
+
+    Lay 1: 440 mm, 1 ply
+    #  Piece   Along (mm)  Across (mm)  Turn  Mirrored
+    1  gusset      20-220        0-150     0  no
+    2  gusset      20-220      100-250     0  no
+    3  gusset     220-420        0-150     0  no
+    4  gusset     220-420      100-250     0  no
+
+    Lay 2: 240 mm, 1 ply
+    #  Piece   Along (mm)  Across (mm)  Turn  Mirrored
+    1  gusset      20-220        0-150     0  no
+    2  gusset      20-220      100-250     0  no
+
+    """
+
+  with_tool(() => {
+    expect run_command("-", input: input) == CommandResult { stdout }
+  })
+}

@@ -125,3 +125,10 @@ test "many copies of a few garments get a plan on any table" (seed: u64) {
   order = samples.on_random_table(samples.random_garments(edit rng), edit rng)
   _ = Plan(order, Effort { tries: 60, seed })
 }
+
+test "copies of a trouser piece take no more cloth than repeats of its short layout" {
+  expect Plan(fronts(8)).nested_mm() <= 1880
+  expect Plan(fronts(400)).nested_mm() <= 94_000
+  expect Plan(copies_of("trouser back, right", 24)).nested_mm() <= 9600
+  expect Plan(on_table(fronts(8), 6000, 20)).nested_mm() <= 1920
+}
