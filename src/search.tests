@@ -51,6 +51,33 @@ test "some lays are left short though another needs the whole table" {
   expect lengths_mm(on_table(order_of(20, :two_way, [slab, stair(4)]), 50)) == [30, 30, 50]
 }
 
+fn with_quantity(take order: Order, quantity: Int) -> Job {
+  for edit piece in order.pieces { piece.quantity = Quantity(quantity) }
+  Job(order)
+}
+
+// The tables have one ply, since more are chosen without weighing cloth.
+test "a multiple of a small order takes no more cloth than cutting that order over and over" (
+  sample: Sample,
+  table: SmallTable,
+  seed: u64,
+) {
+  var rng = random.new(seed)
+  garments = samples.random_garments(edit rng)
+  orders = [
+    garments,
+    on_table(garments, 1300 + rng.below(7000), 20),
+    sample.order(),
+    sample.order_on(SmallTable { ..table, max_plies: 1 }),
+  ]
+
+  for order in orders {
+    (copies, times) = (1 + rng.below(6 / order.pieces.size), 2 + rng.below(6))
+    once_mm = cloth_mm(with_quantity(order, copies), Effort { tries: 1 })
+    expect cloth_mm(with_quantity(order, copies * times), Effort { tries: 8 }) <= times * once_mm
+  }
+}
+
 type FewTries = Int where 1 <= it <= 20
 
 test "a seed repeats its layout, and more tries never need more cloth" (
