@@ -59,6 +59,10 @@ None.
 - Lengths are whole cells, and a strip at the cloth's far edge that's narrower than a cell is unused.
 - Without `--tries`, it tries 60,000 orders divided by the number of pieces to cut, but from 4 to 2,000.
   With a table, that counts the outlines of all the rounds, and each round gets all of the tries.
+- Repeats of a short layout are cut only if they need less cloth than sliding the whole round, or the
+  same cloth in fewer lays. They're tried if they hold at least half of its masks' area, with at most
+  500 copies of a piece in each. Few tries may leave some untried. Kinds with the same outline aren't
+  taken as copies of one piece.
 - Pieces are numbered by where their masks start along the roll. The report's ranges are the
   outline's, without its margin, so they may be out of order by less than a cell. Its percentage is
   rounded down.

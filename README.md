@@ -27,6 +27,10 @@ code is 1 for a bad order, 2 for a wrong option, an unreadable file or a missing
 the layout couldn't all be written, and 4 if the C module failed, crashed, or gave a wrong mask or
 layout.
 
+Many copies of a few pieces can take less cloth as repeats of a short layout, so those are tried too,
+with any odd pieces laid out by themselves. Four of the example's left trouser fronts take 940 mm of
+one-way cloth that's 1,400 wide, and so 400 take 94,000.
+
 ## An order
 
     {
@@ -176,6 +180,9 @@ don't say that a run ends, or that it ends with a plan.
 - That a round is cut from the old method's lays if the search does worse in it.
 - That the search saves cloth: at least 18% on the table above, with 8 plies or with 1. Sliding is
   compared with trying every cell. A plan needn't have the least cloth or the fewest lays there are.
+- That an order of 2 to 7 times a few pieces takes no more cloth than repeats of their first layout. A
+  short layout gets fewer tries than it would as an order of its own, so repeats made by hand from a
+  full search can still be shorter.
 - That asking for zigzag changes no layout, length or order of lays, and that no output mentions a
   spread unless the order asks for zigzag.
 - That exactly the wasteful lays are warned of, in every format. Their areas are measured again from the
@@ -196,5 +203,5 @@ legacy/ is the old C module, which runs in a sandbox, behind src/legacy.stet. sr
 the rules for a mask and their check, src/layout.stet those for a layout, and src/lays.stet those for
 all the lays together, and for how each is spread. src/outline.stet carries them over to the lines that
 are cut. src/rounds.stet chooses the plies, src/boxes.stet makes the old method's lays, src/slide.stet
-and src/search.stet do the nesting, src/joining.stet puts short layouts end to end, and src/plan.stet
-makes a plan of it all.
+and src/search.stet do the nesting, src/repeats.stet lists the short layouts that could be repeated,
+src/joining.stet puts layouts end to end, and src/plan.stet makes a plan of it all.

@@ -86,10 +86,12 @@ test "a box that the old module leaves too long for the table is refused" {
 }
 
 test "the old lays are kept where sliding needs more lays for the same cloth" {
-  // By area the two blocks come first, and leave no room in their lay for a frame.
-  block = piece("block", 2, [(0, 0), (4, 0), (4, 3), (0, 3)])
-  frame = piece("frame", 2, [(0, 0), (6, 0), (6, 3), (5, 3), (5, 1), (1, 1), (1, 3), (0, 3)])
-  plan = Plan(on_table(order_of(30, :one_way, [block, frame]), 100), Effort { tries: 1 })
+  // By area the two blocks come first, and leave no room in their lay for a frame. They're
+  // ordered singly, so that no layout can be repeated.
+  block = piece("block", 1, [(0, 0), (4, 0), (4, 3), (0, 3)])
+  frame = piece("frame", 1, [(0, 0), (6, 0), (6, 3), (5, 3), (5, 1), (1, 1), (1, 3), (0, 3)])
+  order = order_of(30, :one_way, [block, block, frame, frame])
+  plan = Plan(on_table(order, 100), Effort { tries: 1 })
   found = search.nest(plan.job, rounds.of(plan.job), Effort { tries: 1 })[0]
   expect (cost(plan.job, found), cost(plan.job, plan.nested)) == ((200, 3), (200, 2))
 }

@@ -1,11 +1,12 @@
-// Looks for a good order in which to lay the pieces. It only proposes a layout: plan.stet checks
-// it.
+// Looks for a good order in which to lay the pieces, or a few of them whose layout can be repeated.
+// It only proposes a layout: plan.stet checks it.
 import parallel
 import random
 import ./job { Job }
 import ./joining
 import ./layout { Layout }
 import ./lays { Lay }
+import ./repeats
 import ./rounds { Round }
 import ./shape { Shape }
 import ./slide { Outcome, Step }
@@ -28,15 +29,35 @@ type Attempt { recipe: Recipe, outcome: Outcome }
 // after that, since it leaves more for the next change to use.
 fn Attempt.cost(self, job: Job) -> (Int, Int, Int, Int) {
   count = @outcome.lays.size
-  cloth_mm = @outcome.lengths.sum() * job.order.cell_mm + count * 2 * job.end_mm()
-  (cloth_mm, count, -@recipe.room, @outcome.reach)
+  (one_ply_mm(job, @outcome.lengths.sum(), count), count, -@recipe.room, @outcome.reach)
 }
 
-// The cloth in one ply of every lay, and the number of lays, once those that fit together are
-// joined.
-fn joined_cost(job: Job, lengths: [Int]) -> (Int, Int) {
+// A way to cut a whole round: one outcome so many times, and another for any pieces that are left.
+type Proposal {
+  repeated: Outcome,
+  times: Size,
+  rest: Outcome,
+  cost: (Int, Int),  // the cloth in one ply of every lay, and the number of lays, once joined
+}
+
+const nothing = Outcome { lays: [], lengths: [], reach: 0 }
+
+fn Proposal.new(job: Job, take repeated: Outcome, times: Size, rest: Outcome) -> Proposal {
+  var lengths = rest.lengths
+  for length in repeated.lengths { lengths.grow_by(times, length) }
   count = joining.lay_count(job, lengths)
-  (lengths.sum() * job.order.cell_mm + count * 2 * job.end_mm(), count)
+  Proposal { repeated, times, rest, cost: (one_ply_mm(job, lengths.sum(), count), count) }
+}
+
+fn Proposal.layouts(self, job: Job) -> List<Layout> {
+  var parts = List<Layout>()
+  for placements in @repeated.lays { parts.grow_by(@times, Layout.of(job, placements)) }
+  for placements in @rest.lays { parts.push(Layout.of(job, placements)) }
+  joining.joined(job, parts)
+}
+
+fn one_ply_mm(job: Job, cells: Int, lay_count: Int) -> Int {
+  cells * job.order.cell_mm + lay_count * 2 * job.end_mm()
 }
 
 // Returns each round's lays.
@@ -44,11 +65,37 @@ pub fn nest(job: Job, rounds: [Round], effort: Effort) -> List<List<Lay>> {
   tries = effort.tries else usual_tries(rounds.sum(round => round.outlines.size))
   shapes = List.filled_by(job.masks.size, piece => shape.all_of(job, piece))
   rounds.map(round => {
-    found = finalists(job, shapes, round.outlines, tries, effort.seed)
-    best = found.min_by(outcome => joined_cost(job, outcome.lengths)) else panic("one was tried")
-    layouts = joining.joined(job, best.lays.map(placements => Layout.of(job, placements)))
-    layouts.map(layout => Lay { plies: round.plies, layout })
+    whole = finalists(job, shapes, round.outlines, tries, effort.seed)
+    proposals = whole.map(outcome => Proposal(job, outcome, 1, nothing))
+      + repeating(job, shapes, round.outlines, tries, effort.seed)
+    best = proposals.min_by(proposal => proposal.cost) else panic("there's always an order to try")
+    best.layouts(job).map(layout => Lay { plies: round.plies, layout })
   })
+}
+
+// Trying each split once may take a quarter of the work of the round's own tries, and searching
+// their short layouts takes a half. The rest always gets one try, since a shorter layout might join
+// worse.
+fn repeating(
+  job: Job,
+  shapes: [List<Shape>],
+  outlines: [Size],
+  tries: Tries,
+  seed: u64,
+) -> List<Proposal> {
+  round = repeats.copies_in(outlines)
+  splits = repeats.splits(round, shapes, job.width())
+  by_split = parallel.map(repeats.cheapest(splits, round, tries.ceil_div(4)), split => {
+    left = repeats.outlines_of(split.rest)
+    rest = if left.is_empty() { nothing } else { finalists(job, shapes, left, 1, seed)[0] }
+
+    // This counts the splits that aren't tried too, so that more tries never make a share smaller.
+    share = (tries * split.times).ceil_div(2 * splits.size)
+    short = finalists(job, shapes, repeats.outlines_of(split.short), share, seed)
+    short.map(outcome => Proposal(job, outcome, split.times, rest))
+  })
+
+  by_split.flat_map(proposals => proposals)
 }
 
 // Tries a few sorted orders, and then small changes to the best so far. Each round starts from the
@@ -114,7 +161,7 @@ fn best_of(job: Job, attempts: [Attempt]) -> Attempt {
 // Large pieces go first, so that small ones can fill the gaps. There are several ways to be large.
 fn sorted_orders(outlines: [Size], shapes: [List<Shape>]) -> List<List<Step>> {
   measures = [
-    shapes.map(own => own[0].area()),
+    shapes.map(own => own[0].area),
     shapes.map(own => Int(own[0].along)),
     shapes.map(own => Int(own[0].across)),
     shapes.map(own => own[0].along * own[0].across),

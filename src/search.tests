@@ -96,7 +96,8 @@ test "a seed repeats its layout, and more tries never need more cloth" (
 
 test "more tries never need more cloth for many copies of a few garments" (seed: u64) {
   var rng = random.new(seed)
-  job = Job(samples.on_random_table(samples.random_garments(edit rng), edit rng))
+  order = samples.random_garments(edit rng)
+  job = Job(each(order, samples.on_random_table(order, edit rng)))
   expect [45, 30, 21, 12, 7, 4, 2, 1]
     .map(tries => cloth_mm(job, Effort { tries, seed }))
     .is_sorted()

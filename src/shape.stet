@@ -9,6 +9,7 @@ pub data Shape {
   pose: Pose,
   along: Side,
   across: Side,
+  area: Int,
   centre: Int,  // the mean x of its cells
   runs: List<Run>,
 }
@@ -32,10 +33,8 @@ pub fn Shape.new(mask: Mask, pose: Pose) -> Shape {
   // Neighbouring rows tend to fit or collide together. In this order, by the row's bits read
   // backwards, each run is far from those before it, so the first few find most collisions.
   runs.sort_by(run => u64(run.row).reverse_bits())
-  Shape { pose, along, across, centre: moment / area, runs }
+  Shape { pose, along, across, area, centre: moment / area, runs }
 }
-
-pub fn Shape.area(self) -> Int { @runs.sum(run => Int(run.length)) }
 
 // The different shapes that a piece may take and that fit the cloth and the table. Of two poses
 // that give the same cells, the first is kept, so a symmetrical piece isn't mirrored for nothing.

@@ -21,8 +21,21 @@ END
 sed -e 's/"quantity": 2/"quantity": 3/' \
   -e 's/"pieces"/"table": {"length_mm": 2000, "end_mm": 20, "max_plies": 2}, &/' "$example" > table.json
 
+# This is cut as repeats of a short layout, with an odd piece left over.
+cat > gussets.json <<END
+{
+  "cloth": {"width_mm": 250, "direction": "one_way"}, "margin_mm": 0,
+  "pieces": [$(square a), {
+    "name": "gusset", "quantity": 13, "hand": "left_only", "grain": "lengthwise",
+    "outline": [
+      [0, 0], [100, 0], [100, 50], [200, 50], [200, 150], [100, 150], [100, 100], [50, 100], [50, 50], [0, 50]
+    ]
+  }]
+}
+END
+
 # The tries are fewer than a batch, whole batches, and batches with some left over.
-for order in "$example" squares.json table.json; do
+for order in "$example" squares.json table.json gussets.json; do
   for tries in 3 20 101; do
     for cores in 1 2 3 8 13; do
       STET_CORES=$cores "$PROGRAM" "$order" --format json --tries $tries --seed $tries > "on_$cores"
