@@ -20,10 +20,12 @@ pub fn Lane.new(mean_piece_length: Side) -> Lane {
 
 // The least x, no less than `from`, at which there are `length` free cells in a row.
 pub fn Lane.first_room(self, from: Int, length: Side) -> Int {
-  var x = from, at = from >> @section_bits
+  first = from >> @section_bits
+  var x = from, at = first
   while x < @end and at <= (x + length - 1) >> @section_bits {
     taken = @sections[at]
-    for stretch in taken[taken.partition_point(stretch => stretch.end <= x)..] {
+    passed = if at == first { taken.partition_point(stretch => stretch.end <= from) } else { 0 }
+    for stretch in taken[passed..] {
       if x + length <= stretch.start { return x }
       x = stretch.end
     }
