@@ -32,6 +32,8 @@ None.
 - An order's size has no limit. Four tries take 2 s for 1,000 kinds of piece and 40 s for 4,000. Masks
   are all made before any is found too large, and each 20 m square on 1 mm cells takes 400 MB.
   With hundreds of kinds, a table that's barely longer than the pieces can take over twice as long.
+  Time and memory grow in step with the copies: 65,535 of each of the example's pieces take a minute
+  and 7 GB on four cores.
 - The old module's arithmetic limits a coordinate to ±10,000 mm, and a cell or a margin to 1,000 mm.
   The cloth is at most 10,000 mm wide, and a quantity is from 1 to 65,535.
 - An order is refused if it has no pieces, an unknown field, a blank name, a name with control
@@ -60,9 +62,9 @@ None.
 - Without `--tries`, it tries 60,000 orders divided by the number of pieces to cut, but from 4 to 2,000.
   With a table, that counts the outlines of all the rounds, and each round gets all of the tries.
 - Repeats of a short layout are cut only if they need less cloth than sliding the whole round, or the
-  same cloth in fewer lays. They're tried if they hold at least half of its masks' area, with at most
-  500 copies of a piece in each. Few tries may leave some untried. Kinds with the same outline aren't
-  taken as copies of one piece.
+  same cloth in fewer lays. They're tried only if they hold at least half of its masks' area. A short
+  layout has at most 500 copies of a piece, and masks that would cover the cloth for at most six lengths
+  of its longest. Few tries may leave some untried. Two kinds with one outline count as different pieces.
 - Pieces are numbered by where their masks start along the roll. The report's ranges are the
   outline's, without its margin, so they may be out of order by less than a cell. Its percentage is
   rounded down.
