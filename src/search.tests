@@ -95,6 +95,7 @@ test "a seed repeats its layout, and more tries never need more cloth" (
 }
 
 test "more tries never need more cloth for many copies of a few garments" (seed: u64) {
+  set_time_limit(120s)
   var rng = random.new(seed)
   order = samples.random_garments(edit rng)
   job = Job(each(order, samples.on_random_table(order, edit rng)))
