@@ -2,9 +2,7 @@
 import random
 import ./order { Order, Piece, Table }
 import ./pose { Direction, Grain, Hand }
-import ./samples { on_table, order_of, piece }
-
-const outfits: [u8] = embed "../examples/outfits.json"
+import ./samples { on_table, order_of, outfits, piece }
 
 fn cells_for(order: Order, coordinates: [Int]) -> Int {
   sorted = coordinates.sorted()
@@ -93,8 +91,8 @@ fn expect_plain_packing(order: Order) {
 }
 
 test "real garments are packed as the plain version packs them" {
-  expect_plain_packing(order.read(outfits))
-  expect_plain_packing(on_table(order.read(outfits), 2000, 20))
+  expect_plain_packing(outfits())
+  expect_plain_packing(on_table(outfits(), 2000, 20))
 }
 
 test "any order is packed as the plain version packs it, or refused if a piece is too large" (

@@ -1,11 +1,8 @@
 // These tests call the real C module.
 import random
 import ./geometry { Point }
-import ./order
 import ./pattern { Pattern }
-import ./samples { random_pattern, real_mask }
-
-const outfits: [u8] = embed "../examples/outfits.json"
+import ./samples { SmallMargin, outfits, random_pattern, real_mask }
 
 fn corners(points: [(Coordinate, Coordinate)]) -> List<Corner> {
   points.map(((x, y)) => Corner { x, y })
@@ -87,7 +84,6 @@ type Near = Int where -9 <= it <= 9
 type Dot { x: Near, y: Near }
 type MoreDots = List<Dot> where it.size <= 5
 type SmallCell = Int where 1 <= it <= 5
-type SmallMargin = Int where 0 <= it <= 4
 
 test "a mask takes the cells within the margin of any outline, and no others" (
   dots: [Dot; 3],
@@ -189,7 +185,7 @@ test "a mask matches its model at the limits of the old module's arithmetic" {
 }
 
 test "the masks of real garments match their model" {
-  garments = order.read(outfits)
+  garments = outfits()
   for index in 0..garments.pieces.size { expect_modelled_mask(garments.pattern(index)) }
 }
 

@@ -3,7 +3,8 @@ import ./legacy { Legacy, Spot }
 import ./order { Piece }
 import ./outline
 import ./samples {
-  Sample, SmallTable, bar, copies_of, fronts, hook, on_table, order_of, piece, with_zigzag,
+  Sample, SmallTable, bar, block_wall_and_bar, copies_of, fronts, hook, on_table, order_of, piece,
+  with_zigzag,
 }
 
 test "the old method leaves a piece's whole box to it" {
@@ -52,10 +53,7 @@ test "on one-way cloth, every copy of a crosswise piece has the print the same w
 }
 
 test "the old layout is kept where sliding does worse" {
-  // By area, the wall comes second, and keeps the bar from lying beside the block.
-  block = piece("block", 1, [(0, 0), (4, 0), (4, 2), (0, 2)])
-  wall = piece("wall", 1, [(0, 0), (2, 0), (2, 3), (0, 3)])
-  plan = Plan(order_of(30, :one_way, [block, wall, bar(1, 5)]), Effort { tries: 1 })
+  plan = Plan(block_wall_and_bar(), Effort { tries: 1 })
   found = search.nest(plan.job, rounds.of(plan.job), Effort { tries: 1 })[0]
   expect (found[0].layout.length, plan.boxed[0].layout.length) == (11, 7)
   expect plan.nested == plan.boxed

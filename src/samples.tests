@@ -33,11 +33,21 @@ pub fn job_of(width_mm: ClothWidth, direction: Direction, pieces: [Piece]) -> Jo
   Job(order_of(width_mm, direction, pieces))
 }
 
-const outfits: [u8] = embed "../examples/outfits.json"
+// By area, the wall comes second, and keeps the bar from lying beside the block.
+pub fn block_wall_and_bar() -> Order {
+  block = piece("block", 1, [(0, 0), (4, 0), (4, 2), (0, 2)])
+  wall = piece("wall", 1, [(0, 0), (2, 0), (2, 3), (0, 3)])
+  order_of(30, :one_way, [block, wall, bar(1, 5)])
+}
+
+const outfits_json: [u8] = embed "../examples/outfits.json"
+
+// The example in README.md, which has real garments.
+pub fn outfits() -> Order { order.read(outfits_json) }
 
 // Copies of one of the example's pieces, on one-way cloth.
 pub fn copies_of(name: Str, quantity: Quantity, width_mm: ClothWidth = 1400) -> Order {
-  example = order.read(outfits)
+  example = outfits()
   named = example.pieces.first_where(piece => piece.name == name) else panic("no such piece")
   cloth = Cloth { width_mm, direction: :one_way }
   Order { ..example, cloth, pieces: [Piece { ..named, quantity }] }
@@ -65,18 +75,18 @@ pub type Few = u16 where 1 <= it <= 3
 pub type SmallMargin = Int where 0 <= it <= 4
 pub type SmallWidth = Int where 50 <= it <= 90
 
-// An outline that zigzags above and below a spine, which gives it hollows on both sides.
-pub data Zigzag { up: [Height; 4], down: [Height; 4], quantity: Few, hand: Hand, grain: Grain }
+// Its outline rises and falls above and below a spine, which gives it hollows on both sides.
+pub data JaggedPiece { up: [Height; 4], down: [Height; 4], quantity: Few, hand: Hand, grain: Grain }
 
 pub data Sample {
-  first: Zigzag,
-  others: [Zigzag?; 3],
+  first: JaggedPiece,
+  others: [JaggedPiece?; 3],
   width_mm: SmallWidth,
   direction: Direction,
   margin_mm: SmallMargin,
 }
 
-fn Zigzag.piece(self, name: Str) -> Piece {
+fn JaggedPiece.piece(self, name: Str) -> Piece {
   var outline = List<(Coordinate, Coordinate)>()
   for i, up in @up { outline.push((10 * i, up / 2 + 1)) }
   for i, down in reverse @down { outline.push((10 * i, -down / 2)) }
@@ -87,7 +97,7 @@ fn Zigzag.piece(self, name: Str) -> Piece {
 pub fn Sample.order(self) -> Order {
   var pieces: List<Piece> = [@first.piece("first")]
   for i, other in @others {
-    if other is some(zigzag) { pieces.push(zigzag.piece("other {i}")) }
+    if other is some(jagged) { pieces.push(jagged.piece("other {i}")) }
   }
 
   Order {
@@ -99,9 +109,10 @@ pub fn Sample.order(self) -> Order {
 }
 
 pub type SmallRoom = Int where 44 <= it <= 160
+pub type SmallEnd = Int where 0 <= it <= 4
 pub type FewPlies = Int where 1 <= it <= 3
 
-pub data SmallTable { room_mm: SmallRoom, end_mm: SmallMargin, max_plies: FewPlies }
+pub data SmallTable { room_mm: SmallRoom, end_mm: SmallEnd, max_plies: FewPlies }
 
 // Every piece fits the table in any pose.
 pub fn Sample.order_on(self, table: SmallTable) -> Order {
@@ -110,7 +121,7 @@ pub fn Sample.order_on(self, table: SmallTable) -> Order {
 
 // Many copies of a few of the example's pieces, on a coarse grid.
 pub fn random_garments(edit rng: random.Rng) -> Order {
-  var pieces = order.read(outfits).pieces
+  var pieces = outfits().pieces
   rng.shuffle(edit pieces)
   pieces.truncate(1 + rng.below(3))
   for edit piece in pieces { piece.quantity = Quantity(1 + rng.below(60)) }

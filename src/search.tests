@@ -1,8 +1,6 @@
 import random
 import ./order { Order, Piece, Quantity }
-import ./samples { Sample, SmallTable, bar, job_of, on_table, order_of, piece }
-
-const outfits: [u8] = embed "../examples/outfits.json"
+import ./samples { Sample, SmallTable, bar, block_wall_and_bar, on_table, order_of, outfits, piece }
 
 fn nested(job: Job, effort: Effort) -> List<Lay> {
   nest(job, rounds.of(job), effort).flat_map(round => round)
@@ -11,15 +9,13 @@ fn nested(job: Job, effort: Effort) -> List<Lay> {
 fn cloth_mm(job: Job, effort: Effort) -> Int { lays.cloth_mm(job, nested(job, effort)) }
 
 test "another order is found where largest first is poor" {
-  block = piece("block", 1, [(0, 0), (4, 0), (4, 2), (0, 2)])
-  wall = piece("wall", 1, [(0, 0), (2, 0), (2, 3), (0, 3)])
-  job = job_of(30, :one_way, [block, wall, bar(1, 5)])
+  job = Job(block_wall_and_bar())
   expect cloth_mm(job, Effort { tries: 1 }) == 110
   expect cloth_mm(job, Effort {}) == 70
 }
 
 test "small changes beat every sorted order on real garments" {
-  job = Job(order.read(outfits))
+  job = Job(outfits())
   expect cloth_mm(job, Effort { tries: 60 }) < cloth_mm(job, Effort { tries: 4 })
 }
 
