@@ -4,7 +4,7 @@ import ./samples { bar, job_of }
 // Each piece is one cell, on cloth that's one cell wide.
 fn splits_of(quantities: [Quantity], tries: Int) -> List<Split> {
   job = job_of(10, :one_way, quantities.map(quantity => bar(quantity, 1)))
-  shapes = List.filled_by(quantities.size, piece => shape.all_of(job, piece))
+  shapes = shape.by_piece(job)
   round = copies_in(job.copies())
   cheapest(splits(round, shapes, job.width()), round, tries)
 }

@@ -63,7 +63,7 @@ fn one_ply_mm(job: Job, cells: Int, lay_count: Int) -> Int {
 // Returns each round's lays.
 pub fn nest(job: Job, rounds: [Round], effort: Effort) -> List<List<Lay>> {
   tries = effort.tries else usual_tries(rounds.sum(round => round.outlines.size))
-  shapes = List.filled_by(job.masks.size, piece => shape.all_of(job, piece))
+  shapes = shape.by_piece(job)
   rounds.map(round => {
     whole = finalists(job, shapes, round.outlines, tries, effort.seed)
     proposals = whole.map(outcome => Proposal(job, outcome, 1, nothing))

@@ -36,9 +36,14 @@ pub fn Shape.new(mask: Mask, pose: Pose) -> Shape {
   Shape { pose, along, across, area, centre: moment / area, runs }
 }
 
+// The shapes of all the job's pieces, by the piece's index.
+pub fn by_piece(job: Job) -> List<List<Shape>> {
+  List.filled_by(job.masks.size, piece => all_of(job, piece))
+}
+
 // The different shapes that a piece may take and that fit the cloth and the table. Of two poses
 // that give the same cells, the first is kept, so a symmetrical piece isn't mirrored for nothing.
-pub fn all_of(job: Job, piece: Size) -> List<Shape> {
+fn all_of(job: Job, piece: Size) -> List<Shape> {
   mask = job.masks[piece]
   var shapes = List<Shape>()
   for pose in job.allowed_poses(piece) {

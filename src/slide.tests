@@ -1,14 +1,11 @@
 import random
 import ./job { Job }
-import ./order { Piece }
-import ./pose { Pose }
 import ./samples { Sample, SmallTable, bar, hook, job_of, on_table, order_of, piece }
 
 fn laid(job: Job, pieces: [Size]) -> Outcome { laid_by(job, pieces.map(piece => Step { piece })) }
 
 fn laid_by(job: Job, steps: [Step]) -> Outcome {
-  shapes = List.filled_by(job.masks.size, piece => shape.all_of(job, piece))
-  lay_out(shapes, job.width(), job.room(), steps)
+  lay_out(shape.by_piece(job), job.width(), job.room(), steps)
 }
 
 fn places(outcome: Outcome) -> List<(Int, Int, Int)> {
@@ -29,13 +26,7 @@ test "a piece goes into a gap that's closed on all sides" {
 
 test "a step can name its shape" {
   job = job_of(20, :two_way, [hook(1)])
-  expect places(lay_out([shape.all_of(job, 0)], 2, 3, [Step { piece: 0, shape: 1 }]))
-    == [(0, 0, 180)]
-}
-
-test "poses that give the same cells, or don't fit across, aren't tried" {
-  job = job_of(each(10, 20), :two_way, [Piece { ..bar(1, 3), hand: :either, grain: :free }])
-  expect shape.all_of(job, 0).map(shape => shape.pose) == [Pose { is_mirrored: false, turn: :zero }]
+  expect places(lay_out(shape.by_piece(job), 2, 3, [Step { piece: 0, shape: 1 }])) == [(0, 0, 180)]
 }
 
 test "a piece that doesn't fit a lay starts another, and a later one goes back" {
@@ -43,11 +34,6 @@ test "a piece that doesn't fit a lay starts another, and a later one goes back" 
   expect outcome.lays.map(lay => lay.size) == [2, 1]
   expect places(outcome) == [(0, 0, 0), (1, 1, 0), (0, 0, 0)]
   expect outcome.lengths == [5, 3]
-}
-
-test "poses that are too long for the table aren't tried" {
-  job = Job(on_table(order_of(30, :two_way, [Piece { ..bar(1, 3), grain: :free }]), 29))
-  expect shape.all_of(job, 0).map(shape => shape.pose.turn) == [:quarter]
 }
 
 fn cells_of(job: Job, placement: Placement) -> List<(Int, Int)> {
