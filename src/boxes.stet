@@ -15,7 +15,7 @@ fn first_pose(job: Job, piece: Size, is_sideways: Bool) -> Pose? {
 
 // The old module knows nothing of tables, so its one layout is divided into lays afterwards.
 pub fn lays_for(job: Job, round: Round) -> List<Lay> {
-  packed = pack(job, round.outlines)
+  packed = pack(job, rounds.one_by_one(round.pieces))
 
   // Moving the columns would hide an overlap or a bare stretch between them.
   if packed.find_fault(job) is some(fault) { fail fault }
@@ -29,8 +29,8 @@ fn columns(job: Job, packed: Layout) -> List<Layout> {
     .map(boxes => Layout.of(job, boxes.map(placement => Placement { ..placement, x: 0 })))
 }
 
-fn pack(job: Job, copies: [Size]) -> Layout {
-  boxes = copies.map(piece => Bounds {
+fn pack(job: Job, pieces: [Size]) -> Layout {
+  boxes = pieces.map(piece => Bounds {
     length: job.masks[piece].length,
     width: job.masks[piece].width,
     may_lie_as_drawn: first_pose(job, piece, false) is not none,
@@ -41,8 +41,8 @@ fn pack(job: Job, copies: [Size]) -> Layout {
   spots = legacy.contained(() => Legacy.pack_boxes(boxes, width))
   var placements = List<Placement>()
   for i, spot in spots {
-    pose = first_pose(job, copies[i], spot.is_turned) else fail layout.Fault.wrong_pose
-    placements.push(Placement { piece: copies[i], pose, x: spot.x, y: spot.y })
+    pose = first_pose(job, pieces[i], spot.is_turned) else fail layout.Fault.wrong_pose
+    placements.push(Placement { piece: pieces[i], pose, x: spot.x, y: spot.y })
   }
 
   Layout.of(job, placements)

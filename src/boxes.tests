@@ -80,7 +80,7 @@ fn expect_plain_packing(order: Order) {
   }
 
   fitting = Job(order)
-  boxes = lays_for(fitting, Round { plies: 1, outlines: fitting.copies() }).map(lay => {
+  boxes = lays_for(fitting, rounds.singly(fitting)).map(lay => {
     lay.layout.placements.map(at => {
       mask = fitting.masks[at.piece]
       (Int(at.x), Int(at.y), Int(mask.along(at.pose)), Int(mask.across(at.pose)))

@@ -102,10 +102,3 @@ pub fn Job.allowed_poses(self, index: Size) -> List<Pose> {
   piece = @order.pieces[index]
   pose.allowed(piece.hand, piece.grain, @order.cloth.direction)
 }
-
-// Each piece's index, as many times as it was ordered.
-pub fn Job.copies(self) -> List<Size> {
-  var copies = List<Size>()
-  for index, piece in @order.pieces { copies.grow_by(piece.quantity, index) }
-  copies
-}

@@ -1,11 +1,10 @@
 import ./order { Piece }
 import ./samples { bar, hook, job_of, on_table, order_of }
 
-test "a job has a mask for each piece, and a copy for each one ordered" {
+test "a job has a mask for each piece" {
   job = job_of(29, :one_way, [hook(2), bar(1, 4)])
   expect job.masks.map(mask => mask.cells) == [[1, 1, 1, 1, 0, 0], [1, 1, 1, 1]]
   expect job.width() == 2
-  expect job.copies() == [0, 0, 1]
 }
 
 test "a piece has to fit across the cloth in a pose that it's allowed" {

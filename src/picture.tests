@@ -65,7 +65,7 @@ test "a name can't put a character in the picture that XML forbids" {
 
 test "every piece is drawn once for each method" (sample: Sample) {
   plan = Plan(sample.order(), Effort { tries: 1 })
-  expect text(plan).count("<polygon") == 2 * plan.job.copies().size
+  expect text(plan).count("<polygon") == 2 * plan.job.order.pieces.sum(kind => Int(kind.quantity))
 }
 
 fn headings_in(svg: Str) -> List<Str> {

@@ -1,18 +1,7 @@
 // The ways to cut a round as repeats of a short layout. Sliding alone can do far worse, since a
 // copy that slides as far back as it can may spoil the place of the next, in any order.
+import ./rounds { Copies, outline_count }
 import ./shape { Shape }
-
-// So many copies of the job's piece at this index.
-pub data Copies { piece: Size, count: Size }
-
-// A round lists each piece's outlines together.
-pub fn copies_in(outlines: [Size]) -> List<Copies> {
-  outlines.chunks_by(piece => piece).map(own => Copies { piece: own[0], count: own.size })
-}
-
-pub fn outlines_of(pieces: [Copies]) -> List<Size> {
-  pieces.flat_map(copies => List.filled(copies.count, copies.piece))
-}
 
 // The short layout's pieces, cut so many times, and the rest make up the round.
 pub data Split { short: List<Copies>, times: Size, rest: List<Copies> }
@@ -24,15 +13,15 @@ const most_copies = 500
 const most_lengths = 6
 
 // There's at most one split for each number of copies of the round's commonest piece.
-pub fn splits(round: [Copies], shapes: [List<Shape>], width: Size) -> List<Split> {
-  largest = round.map(copies => copies.count).max() else panic("a round has a piece")
+pub fn splits(pieces: [Copies], shapes: [List<Shape>], width: Size) -> List<Split> {
+  largest = pieces.map(copies => copies.count).max() else panic("a round has a piece")
   var found = List<Split>()
   for count in 1..=min(largest - 1, most_copies) {
-    split = divided(round, largest / count, count)
+    split = divided(pieces, largest / count, count)
     longest = split.short.map(copies => shapes[copies.piece][0].along).max()
       else panic("the commonest piece is in it")
     is_short = area(split.short, shapes) <= most_lengths * longest * width
-    repeats_most = 2 * area(split.rest, shapes) <= area(round, shapes)
+    repeats_most = 2 * area(split.rest, shapes) <= area(pieces, shapes)
     if is_short and repeats_most { found.push(split) }
   }
 
@@ -40,20 +29,20 @@ pub fn splits(round: [Copies], shapes: [List<Shape>], width: Size) -> List<Split
 }
 
 // As many splits as can be laid out with the work of so many tries of the whole round.
-pub fn cheapest(all: [Split], round: [Copies], tries: Int) -> List<Split> {
+pub fn cheapest(all: [Split], pieces: [Copies], tries: Int) -> List<Split> {
   var chosen = List<Split>(), total = 0
   for split in all.sorted_by(split => split.work()) {
     total += split.work()
-    if total.ceil_div(work(round)) > tries { break }
+    if total.ceil_div(work(pieces)) > tries { break }
     chosen.push(split)
   }
 
   chosen
 }
 
-fn divided(round: [Copies], times: Size, most: Size) -> Split {
+fn divided(pieces: [Copies], times: Size, most: Size) -> Split {
   var split = Split { short: [], times, rest: [] }
-  for Copies { piece, count } in round {
+  for Copies { piece, count } in pieces {
     repeated = min(count / times, most)
     left = count - times * repeated
     if repeated > 0 { split.short.push(Copies { piece, count: repeated }) }
@@ -70,6 +59,4 @@ fn area(pieces: [Copies], shapes: [List<Shape>]) -> Int {
 fn Split.work(self) -> Int { work(@short) + work(@rest) }
 
 // Every piece has to be placed, and every kind has to pass the gaps that each earlier kind left.
-fn work(pieces: [Copies]) -> Int {
-  pieces.sum(copies => Int(copies.count)) + pieces.size * (pieces.size - 1) / 2
-}
+fn work(pieces: [Copies]) -> Int { outline_count(pieces) + pieces.size * (pieces.size - 1) / 2 }

@@ -1,17 +1,18 @@
 import ./order { Quantity }
+import ./rounds { one_by_one }
 import ./samples { bar, job_of }
 
 // Each piece is one cell, on cloth that's one cell wide.
 fn splits_of(quantities: [Quantity], tries: Int) -> List<Split> {
   job = job_of(10, :one_way, quantities.map(quantity => bar(quantity, 1)))
   shapes = shape.by_piece(job)
-  round = copies_in(job.copies())
-  cheapest(splits(round, shapes, job.width()), round, tries)
+  pieces = rounds.singly(job).pieces
+  cheapest(splits(pieces, shapes, job.width()), pieces, tries)
 }
 
 fn described(quantities: [Quantity], tries: Int) -> Text {
   splits_of(quantities, tries)
-    .map(split => "{split.times} x {outlines_of(split.short)} + {outlines_of(split.rest)}")
+    .map(split => "{split.times} x {one_by_one(split.short)} + {one_by_one(split.rest)}")
     .join(", ")
 }
 
@@ -34,7 +35,7 @@ test "many odd pieces aren't laid out again for every split" {
 
 test "every split adds up to its round" (quantities: [Quantity; 3]) {
   for split in splits_of(quantities, 99) {
-    (short, rest) = (outlines_of(split.short), outlines_of(split.rest))
+    (short, rest) = (one_by_one(split.short), one_by_one(split.rest))
     for index, quantity in quantities {
       repeated = split.times * short.count(piece => piece == index)
       expect repeated + rest.count(piece => piece == index) == quantity

@@ -2,22 +2,41 @@
 import ./job { Job }
 import ./order { Plies }
 
-// `outlines` has each piece's index, as many times as the round draws it.
-pub data Round { plies: Plies, outlines: List<Size> }
+// So many copies of the job's piece at this index.
+pub data Copies { piece: Size, count: Size } where count > 0
 
-// Without a table, everything is cut singly.
+// `pieces` has one entry for each kind of piece that the round draws.
+pub data Round { plies: Plies, pieces: List<Copies> }
+
+pub fn outline_count(pieces: [Copies]) -> Int { pieces.sum(copies => Int(copies.count)) }
+
+// A piece's index for each copy, for laying them one at a time.
+pub fn one_by_one(pieces: [Copies]) -> List<Size> {
+  pieces.flat_map(copies => List.filled(copies.count, copies.piece))
+}
+
+// The whole order, cut through one ply.
+pub fn singly(job: Job) -> Round {
+  var pieces = List<Copies>()
+  for index, piece in job.order.pieces {
+    pieces.push(Copies { piece: index, count: piece.quantity })
+  }
+
+  Round { plies: 1, pieces }
+}
+
 pub fn of(job: Job) -> List<Round> {
-  table = job.order.table else return [Round { plies: 1, outlines: job.copies() }]
+  table = job.order.table else return [singly(job)]
   var owed = job.order.pieces.map(piece => Int(piece.quantity)), rounds = List<Round>()
   while commonest(owed) is some(quantity) {
     plies = Plies(min(quantity, table.max_plies))
-    var outlines = List<Size>()
+    var pieces = List<Copies>()
     for piece, edit left in owed {
-      outlines.grow_by(left / plies, piece)
+      if left >= plies { pieces.push(Copies { piece, count: left / plies }) }
       left %= plies
     }
 
-    rounds.push(Round { plies, outlines })
+    rounds.push(Round { plies, pieces })
   }
 
   rounds

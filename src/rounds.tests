@@ -7,7 +7,7 @@ fn bars(quantities: [Quantity]) -> Order {
 
 fn described(quantities: [Quantity], max_plies: Plies) -> Text {
   rounds = of(Job(on_table(bars(quantities), 10, 0, max_plies)))
-  rounds.map(round => "{round.plies} x {round.outlines}").join(", ")
+  rounds.map(round => "{round.plies} x {one_by_one(round.pieces)}").join(", ")
 }
 
 test described {
@@ -24,12 +24,14 @@ test "a sample outfit gets a round of its own" {
   outfit = [1, 1, 1, 1, 1, 2, 1, 1, 1, 1, 1, 1, 2]
   quantities = [1, 40, 50].flat_map(count => outfit.map(pieces => Quantity(count * pieces)))
   rounds = of(Job(on_table(bars(quantities), 6000, 20, 50)))
-  expect rounds.map(round => (Int(round.plies), Int(round.outlines.size)))
+  expect rounds.map(round => (Int(round.plies), outline_count(round.pieces)))
     == [(40, 30), (10, 15), (1, 15)]
 }
 
 test "without a table, there's one round of one ply" {
-  expect of(Job(bars([2, 2]))) == [Round { plies: 1, outlines: [0, 0, 1, 1] }]
+  last = each(2, 1)
+  pieces: List<Copies> = [Copies { piece: 0, count: 2 }, Copies { piece: 1, count: last }]
+  expect of(Job(bars([2, Quantity(last)]))) == [Round { plies: 1, pieces }]
 }
 
 test "the rounds add up to the order, and each has fewer plies than the last" (
@@ -38,13 +40,14 @@ test "the rounds add up to the order, and each has fewer plies than the last" (
 ) {
   rounds = of(Job(on_table(bars(quantities), 10, 0, max_plies)))
   for index, quantity in quantities {
-    expect rounds.sum(round => round.plies * round.outlines.count(piece => piece == index))
-      == quantity
+    expect rounds.sum(
+      round => round.plies * one_by_one(round.pieces).count(piece => piece == index)
+    ) == quantity
   }
 
   for i, round in rounds {
     expect round.plies <= if i == 0 { max_plies } else { rounds[i - 1].plies - 1 }
-    expect not round.outlines.is_empty()
+    expect not round.pieces.is_empty()
   }
 }
 

@@ -7,7 +7,7 @@ import ./joining
 import ./layout { Layout }
 import ./lays { Lay }
 import ./repeats
-import ./rounds { Round }
+import ./rounds { Copies, Round, one_by_one, outline_count }
 import ./shape { Shape }
 import ./slide { Outcome, Step }
 
@@ -62,12 +62,12 @@ fn one_ply_mm(job: Job, cells: Int, lay_count: Int) -> Int {
 
 // Returns each round's lays.
 pub fn nest(job: Job, rounds: [Round], effort: Effort) -> List<List<Lay>> {
-  tries = effort.tries else usual_tries(rounds.sum(round => round.outlines.size))
+  tries = effort.tries else usual_tries(rounds.sum(round => outline_count(round.pieces)))
   shapes = shape.by_piece(job)
   rounds.map(round => {
-    whole = finalists(job, shapes, round.outlines, tries, effort.seed)
+    whole = finalists(job, shapes, round.pieces, tries, effort.seed)
     proposals = whole.map(outcome => Proposal(job, outcome, 1, nothing))
-      + repeating(job, shapes, round.outlines, tries, effort.seed)
+      + repeating(job, shapes, round.pieces, tries, effort.seed)
     best = proposals.min_by(proposal => proposal.cost) else panic("there's always an order to try")
     best.layouts(job).map(layout => Lay { plies: round.plies, layout })
   })
@@ -79,19 +79,21 @@ pub fn nest(job: Job, rounds: [Round], effort: Effort) -> List<List<Lay>> {
 fn repeating(
   job: Job,
   shapes: [List<Shape>],
-  outlines: [Size],
+  pieces: [Copies],
   tries: Tries,
   seed: u64,
 ) -> List<Proposal> {
-  round = repeats.copies_in(outlines)
-  splits = repeats.splits(round, shapes, job.width())
-  by_split = parallel.map(repeats.cheapest(splits, round, tries.ceil_div(4)), split => {
-    left = repeats.outlines_of(split.rest)
-    rest = if left.is_empty() { nothing } else { finalists(job, shapes, left, 1, seed)[0] }
+  splits = repeats.splits(pieces, shapes, job.width())
+  by_split = parallel.map(repeats.cheapest(splits, pieces, tries.ceil_div(4)), split => {
+    rest = if split.rest.is_empty() {
+      nothing
+    } else {
+      finalists(job, shapes, split.rest, 1, seed)[0]
+    }
 
     // This counts the splits that aren't tried too, so that more tries never make a share smaller.
     share = (tries * split.times).ceil_div(2 * splits.size)
-    short = finalists(job, shapes, repeats.outlines_of(split.short), share, seed)
+    short = finalists(job, shapes, split.short, share, seed)
     short.map(outcome => Proposal(job, outcome, split.times, rest))
   })
 
@@ -107,12 +109,12 @@ fn repeating(
 fn finalists(
   job: Job,
   shapes: [List<Shape>],
-  outlines: [Size],
+  pieces: [Copies],
   tries: Tries,
   seed: u64,
 ) -> List<Outcome> {
-  starts = sorted_orders(outlines, shapes).map(steps => Recipe { steps, room: job.room() })
-  least_room = longest_shape(outlines, shapes)
+  starts = sorted_orders(pieces, shapes).map(steps => Recipe { steps, room: job.room() })
+  least_room = longest_shape(pieces, shapes)
   var kept = Map<List<Int>, Outcome>(), rng = random.new(seed)
   first = attempted(job, shapes, starts.first_items(tries))
   for attempt in first { kept[attempt.outcome.lengths.sorted()] = attempt.outcome }
@@ -139,10 +141,10 @@ fn finalists(
   [best.outcome] + kept.values()
 }
 
-fn longest_shape(outlines: [Size], shapes: [List<Shape>]) -> Int {
+fn longest_shape(pieces: [Copies], shapes: [List<Shape>]) -> Int {
   var longest = 0
-  for piece in outlines {
-    for shape in shapes[piece] { longest = max(longest, shape.along) }
+  for copies in pieces {
+    for shape in shapes[copies.piece] { longest = max(longest, shape.along) }
   }
 
   longest
@@ -159,7 +161,7 @@ fn best_of(job: Job, attempts: [Attempt]) -> Attempt {
 }
 
 // Large pieces go first, so that small ones can fill the gaps. There are several ways to be large.
-fn sorted_orders(outlines: [Size], shapes: [List<Shape>]) -> List<List<Step>> {
+fn sorted_orders(pieces: [Copies], shapes: [List<Shape>]) -> List<List<Step>> {
   measures = [
     shapes.map(own => own[0].area),
     shapes.map(own => Int(own[0].along)),
@@ -167,7 +169,10 @@ fn sorted_orders(outlines: [Size], shapes: [List<Shape>]) -> List<List<Step>> {
     shapes.map(own => own[0].along * own[0].across),
   ]
 
-  measures.map(sizes => outlines.sorted_by(piece => -sizes[piece]).map(piece => Step { piece }))
+  measures.map(sizes => {
+    largest_first = pieces.sorted_by(copies => -sizes[copies.piece])
+    one_by_one(largest_first).map(piece => Step { piece })
+  })
 }
 
 // Swaps two steps, moves one, or changes the shape that one asks for.

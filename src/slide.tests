@@ -1,5 +1,6 @@
 import random
 import ./job { Job }
+import ./rounds
 import ./samples { Sample, SmallTable, bar, hook, job_of, on_table, order_of, piece }
 
 fn laid(job: Job, pieces: [Size]) -> Outcome { laid_by(job, pieces.map(piece => Step { piece })) }
@@ -87,7 +88,7 @@ test "sliding finds the same places as trying every cell" (
   seed: u64,
 ) {
   for job in [Job(sample.order()), Job(sample.order_on(table))] {
-    var pieces = job.copies(), rng = random.new(seed)
+    var pieces = rounds.one_by_one(rounds.singly(job).pieces), rng = random.new(seed)
     rng.shuffle(edit pieces)
     has_table = job.order.table is not none
     steps = pieces.map(piece => Step { piece, closes_lays: has_table and rng.below(5) == 0 })
