@@ -11,10 +11,13 @@ pub data Placement { piece: Size, pose: Pose, x: Size, y: Size }
 pub data Layout { placements: List<Placement>, length: Int }
 
 pub fn Layout.of(job: Job, take placements: List<Placement>) -> Layout {
-  placements.sort_by(placement => (placement.x, placement.y))
   length = placements.map(placement => placement.end(job)).max() else 0
-  Layout { placements, length }
+  var layout = Layout { placements, length }
+  layout.sort()
+  layout
 }
+
+pub fn Layout.sort(edit self) { @placements.sort_by(placement => (placement.x, placement.y)) }
 
 // The first x that's past the piece.
 pub fn Placement.end(self, job: Job) -> Int { @x + job.masks[@piece].along(@pose) }

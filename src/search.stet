@@ -9,7 +9,7 @@ import ./lays { Lay }
 import ./repeats
 import ./rounds { Copies, Round, one_by_one, outline_count }
 import ./shape { Shape }
-import ./slide { Outcome, Step }
+import ./slide { SlidLayouts, Step }
 
 pub type Tries = Int where it >= 1
 
@@ -23,36 +23,41 @@ fn usual_tries(piece_count: Size) -> Tries { (60_000 / piece_count).clamp(4, 200
 
 // The room may be less than the table's, since short lays sometimes waste less than full ones.
 type Recipe { steps: List<Step>, room: Int }
-type Attempt { recipe: Recipe, outcome: Outcome }
+type Attempt { recipe: Recipe, outcome: SlidLayouts }
 
 // The cloth in one ply of every lay comes first, and then the number of lays. More room is better
 // after that, since it leaves more for the next change to use.
 fn Attempt.cost(self, job: Job) -> (Int, Int, Int, Int) {
-  count = @outcome.lays.size
-  (one_ply_mm(job, @outcome.lengths.sum(), count), count, -@recipe.room, @outcome.reach)
+  count = @outcome.layouts.size
+  (
+    one_ply_mm(job, @outcome.layouts.sum(layout => layout.length), count),
+    count,
+    -@recipe.room,
+    @outcome.reach,
+  )
 }
 
 // A way to cut a whole round: one outcome so many times, and another for any pieces that are left.
 type Proposal {
-  repeated: Outcome,
+  repeated: SlidLayouts,
   times: Size,
-  rest: Outcome,
+  rest: SlidLayouts,
   cost: (Int, Int),  // the cloth in one ply of every lay, and the number of lays, once joined
 }
 
-const nothing = Outcome { lays: [], lengths: [], reach: 0 }
+const nothing = SlidLayouts { layouts: [], reach: 0 }
 
-fn Proposal.new(job: Job, take repeated: Outcome, times: Size, rest: Outcome) -> Proposal {
-  var lengths = rest.lengths
-  for length in repeated.lengths { lengths.grow_by(times, length) }
+fn Proposal.new(job: Job, take repeated: SlidLayouts, times: Size, rest: SlidLayouts) -> Proposal {
+  var lengths = rest.layouts.map(layout => layout.length)
+  for layout in repeated.layouts { lengths.grow_by(times, layout.length) }
   count = joining.lay_count(job, lengths)
   Proposal { repeated, times, rest, cost: (one_ply_mm(job, lengths.sum(), count), count) }
 }
 
 fn Proposal.layouts(self, job: Job) -> List<Layout> {
   var parts = List<Layout>()
-  for placements in @repeated.lays { parts.grow_by(@times, Layout.of(job, placements)) }
-  for placements in @rest.lays { parts.push(Layout.of(job, placements)) }
+  for layout in @repeated.layouts { parts.grow_by(@times, layout) }
+  for layout in @rest.layouts { parts.push(layout) }
   joining.joined(job, parts)
 }
 
@@ -112,18 +117,21 @@ fn finalists(
   pieces: [Copies],
   tries: Tries,
   seed: u64,
-) -> List<Outcome> {
+) -> List<SlidLayouts> {
   starts = sorted_orders(pieces, shapes).map(steps => Recipe { steps, room: job.room() })
   least_room = longest_shape(pieces, shapes)
-  var kept = Map<List<Int>, Outcome>(), rng = random.new(seed)
+  var kept = Map<List<Int>, SlidLayouts>(), rng = random.new(seed)
   first = attempted(job, shapes, starts.first_items(tries))
-  for attempt in first { kept[attempt.outcome.lengths.sorted()] = attempt.outcome }
+  for attempt in first {
+    kept[sorted_lengths(attempt.outcome.layouts)] = attempt.outcome
+  }
+
   var best = best_of(job, first)
   for done in starts.size..tries by batch_size {
     var recipes = List<Recipe>()
     for _ in 0..min(batch_size, tries - done) {
       recipes.push(
-        if best.outcome.lays.size > 1 and rng.below(4) == 0 {
+        if best.outcome.layouts.size > 1 and rng.below(4) == 0 {
           redivided(best.recipe, least_room, job.room(), edit rng)
         } else {
           Recipe { steps: varied(best.recipe.steps, shapes, edit rng), room: best.recipe.room }
@@ -134,12 +142,17 @@ fn finalists(
     // Taking ties lets the search drift to orders that can be improved.
     var challengers = attempted(job, shapes, recipes)
     challengers.retain(attempt => attempt.cost(job) <= best.cost(job))
-    for attempt in challengers { kept[attempt.outcome.lengths.sorted()] = attempt.outcome }
+    for attempt in challengers {
+      kept[sorted_lengths(attempt.outcome.layouts)] = attempt.outcome
+    }
+
     if not challengers.is_empty() { best = best_of(job, challengers) }
   }
 
   [best.outcome] + kept.values()
 }
+
+fn sorted_lengths(layouts: [Layout]) -> List<Int> { layouts.map(layout => layout.length).sorted() }
 
 fn longest_shape(pieces: [Copies], shapes: [List<Shape>]) -> Int {
   var longest = 0

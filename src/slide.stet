@@ -2,16 +2,15 @@
 // fits. That may be in the hollow of an earlier piece, or in a gap that's closed on all sides.
 // The lays are put end to end on one set of lanes, with `room` cells for each.
 import ./lane { Lane }
-import ./layout { Placement }
+import ./layout { Layout, Placement }
 import ./shape { Shape }
 
 // A piece to lay. If it doesn't name one of the piece's shapes, it gets whichever lies furthest
 // back. If it closes the lays so far, they grow no longer, though their gaps may still be filled.
 pub data Step { piece: Size, shape: Size? = none, closes_lays: Bool = false }
 
-pub data Outcome {
-  lays: List<List<Placement>>,  // each measured from its own start
-  lengths: List<Int>,           // the cells in each lay
+pub data SlidLayouts {
+  layouts: List<Layout>,  // one for each lay
   // The sum of the lanes' ends. Of two layouts of one length, the one with less is nearer to
   // shrinking.
   reach: Int,
@@ -19,11 +18,11 @@ pub data Outcome {
 
 type Fit { shape: Size, x: Int, y: Int, centre: Int }
 
-// The first lays may be closed at these lengths. The others may grow to fill their room.
-type Limits { room: Int, closed: [Int] }
+// The first lays may be closed, and keep their lengths. The others may grow to fill their room.
+type Limits { room: Int, closed: [Layout] }
 
 // shapes[piece] lists that piece's shapes, which all fit in the width and the room.
-pub fn lay_out(shapes: [List<Shape>], width: Size, room: Int, steps: [Step]) -> Outcome {
+pub fn lay_out(shapes: [List<Shape>], width: Size, room: Int, steps: [Step]) -> SlidLayouts {
   mean_length = steps.sum(step => Int(shapes[step.piece][0].along)) / steps.size
   var lanes = List.filled(width, Lane(mean_length))
 
@@ -31,7 +30,7 @@ pub fn lay_out(shapes: [List<Shape>], width: Size, room: Int, steps: [Step]) -> 
   // so the next copy can start from there, and no shape passes over the roll more than once.
   var resume = List.filled(shapes.size, List<List<Int>>())
 
-  var lays = List<List<Placement>>(), lengths = List<Int>(), closed_count = 0
+  var layouts = List<Layout>(), closed_count = 0
   for step in steps {
     own = shapes[step.piece]
     edit known = resume[step.piece]
@@ -39,23 +38,21 @@ pub fn lay_out(shapes: [List<Shape>], width: Size, room: Int, steps: [Step]) -> 
       known = own.map(shape => List.filled(width - shape.across + 1, 0))
     }
 
-    if step.closes_lays { closed_count = lays.size }
-    limits = Limits { room, closed: lengths[..closed_count] }
+    if step.closes_lays { closed_count = layouts.size }
+    limits = Limits { room, closed: layouts[..closed_count] }
     fit = best_fit(lanes, limits, own, step.shape, edit known)
     shape = own[fit.shape]
     for run in shape.runs { lanes[fit.y + run.row].occupy(fit.x + run.start, run.length) }
 
     (lay, x) = (fit.x / room, fit.x % room)
-    if lay == lays.size {
-      lays.push([])
-      lengths.push(0)
-    }
-
-    lays[lay].push(Placement { piece: step.piece, pose: shape.pose, x, y: fit.y })
-    lengths[lay] = max(lengths[lay], x + shape.along)
+    if lay == layouts.size { layouts.push(Layout { placements: [], length: 0 }) }
+    edit layout = layouts[lay]
+    layout.placements.push(Placement { piece: step.piece, pose: shape.pose, x, y: fit.y })
+    layout.length = max(layout.length, x + shape.along)
   }
 
-  Outcome { lays, lengths, reach: lanes.sum(lane => lane.end) }
+  for edit layout in layouts { layout.sort() }
+  SlidLayouts { layouts, reach: lanes.sum(lane => lane.end) }
 }
 
 // The fit whose centre is furthest back. A tie goes to the earlier shape, and then to the lower y.
@@ -84,7 +81,7 @@ fn slide(lanes: [Lane], limits: Limits, shape: Shape, from: Int, limit: Int) -> 
   var x = from
   while x < limit {
     lay = x / limits.room
-    last = lay * limits.room + (limits.closed.get(lay) else limits.room) - shape.along
+    last = lay * limits.room + (limits.closed.get(lay)?.length else limits.room) - shape.along
     x = slide_in_lay(lanes, shape, x, min(limit, last + 1))
     if x <= last { break }
     x = max(x, (lay + 1) * limits.room)

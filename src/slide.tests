@@ -3,15 +3,23 @@ import ./job { Job }
 import ./rounds
 import ./samples { Sample, SmallTable, bar, hook, job_of, on_table, order_of, piece }
 
-fn laid(job: Job, pieces: [Size]) -> Outcome { laid_by(job, pieces.map(piece => Step { piece })) }
+fn laid(job: Job, pieces: [Size]) -> SlidLayouts {
+  laid_by(job, pieces.map(piece => Step { piece }))
+}
 
-fn laid_by(job: Job, steps: [Step]) -> Outcome {
+fn laid_by(job: Job, steps: [Step]) -> SlidLayouts {
   lay_out(shape.by_piece(job), job.width(), job.room(), steps)
 }
 
-fn places(outcome: Outcome) -> List<(Int, Int, Int)> {
-  outcome.lays.flat_map(lay => lay).map(p => (Int(p.x), Int(p.y), p.pose.turn.degrees))
+fn placements(slid: SlidLayouts) -> List<Placement> {
+  slid.layouts.flat_map(layout => layout.placements)
 }
+
+fn places(slid: SlidLayouts) -> List<(Int, Int, Int)> {
+  placements(slid).map(p => (Int(p.x), Int(p.y), p.pose.turn.degrees))
+}
+
+fn lengths(slid: SlidLayouts) -> List<Int> { slid.layouts.map(layout => layout.length) }
 
 test "a piece turns into another's hollow, unless the cloth is one-way" {
   expect places(laid(job_of(20, :two_way, [hook(2)]), [0, 0])) == [(0, 0, 0), (1, 0, 180)]
@@ -20,9 +28,10 @@ test "a piece turns into another's hollow, unless the cloth is one-way" {
 
 test "a piece goes into a gap that's closed on all sides" {
   cup = piece("cup", 2, [(0, 0), (4, 0), (4, 2), (3, 2), (3, 1), (1, 1), (1, 2), (0, 2)])
-  outcome = laid(job_of(20, :one_way, [cup, bar(1, 2)]), [0, 0, 1])
-  expect places(outcome) == [(0, 0, 0), (4, 0, 0), (1, 1, 0)]
-  expect outcome.lengths == [8] and outcome.reach == 16
+  slid = laid(job_of(20, :one_way, [cup, bar(1, 2)]), [0, 0, 1])
+  expect places(slid) == [(0, 0, 0), (1, 1, 0), (4, 0, 0)]
+  expect placements(slid).map(placement => Int(placement.piece)) == [0, 1, 0]
+  expect lengths(slid) == [8] and slid.reach == 16
 }
 
 test "a step can name its shape" {
@@ -31,10 +40,10 @@ test "a step can name its shape" {
 }
 
 test "a piece that doesn't fit a lay starts another, and a later one goes back" {
-  outcome = laid(Job(on_table(order_of(20, :one_way, [hook(2), bar(1, 4)]), 50)), [0, 0, 1])
-  expect outcome.lays.map(lay => lay.size) == [2, 1]
-  expect places(outcome) == [(0, 0, 0), (1, 1, 0), (0, 0, 0)]
-  expect outcome.lengths == [5, 3]
+  slid = laid(Job(on_table(order_of(20, :one_way, [hook(2), bar(1, 4)]), 50)), [0, 0, 1])
+  expect slid.layouts.map(layout => layout.placements.size) == [2, 1]
+  expect places(slid) == [(0, 0, 0), (1, 1, 0), (0, 0, 0)]
+  expect lengths(slid) == [5, 3]
 }
 
 fn cells_of(job: Job, placement: Placement) -> List<(Int, Int)> {
@@ -66,10 +75,10 @@ fn plain_fit(job: Job, lay: [Placement], room: Int, piece: Size) -> Placement? {
   fits.min_by(fit => fit.0).map(fit => fit.1)
 }
 
-fn plainly_laid(job: Job, steps: [Step]) -> List<List<Placement>> {
+fn plainly_laid(job: Job, steps: [Step]) -> List<Layout> {
   var lays = List<List<Placement>>(), rooms = List<Int>()
   for step in steps {
-    if step.closes_lays { rooms = lays.map(lay => layout.Layout.of(job, lay).length) }
+    if step.closes_lays { rooms = lays.map(lay => Layout.of(job, lay).length) }
     for at in 0..=lays.size {
       lays.grow_to(at + 1, [])
       rooms.grow_to(at + 1, job.room())
@@ -79,7 +88,7 @@ fn plainly_laid(job: Job, steps: [Step]) -> List<List<Placement>> {
     }
   }
 
-  lays
+  lays.map(lay => Layout.of(job, lay))
 }
 
 test "sliding finds the same places as trying every cell" (
@@ -92,6 +101,6 @@ test "sliding finds the same places as trying every cell" (
     rng.shuffle(edit pieces)
     has_table = job.order.table is not none
     steps = pieces.map(piece => Step { piece, closes_lays: has_table and rng.below(5) == 0 })
-    expect laid_by(job, steps).lays == plainly_laid(job, steps)
+    expect laid_by(job, steps).layouts == plainly_laid(job, steps)
   }
 }
