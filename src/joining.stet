@@ -19,11 +19,16 @@ pub fn joined(job: Job, take parts: List<Layout>) -> List<Layout> {
   layouts
 }
 
-// How many lays `joined` makes of layouts with these lengths.
-pub fn lay_count(job: Job, take lengths: List<Int>) -> Int {
+// The lengths of the lays that `joined` makes of layouts with these lengths.
+pub fn joined_lengths(job: Job, take lengths: List<Int>) -> List<Int> {
   lengths.sort_by(length => -length)
-  last = lay_for_each(job, lengths).max() else return 0
-  last + 1
+  var used = List<Int>()
+  for i, lay in lay_for_each(job, lengths) {
+    used.grow_to(lay + 1, 0)
+    used[lay] += lengths[i]
+  }
+
+  used
 }
 
 fn lay_for_each(job: Job, lengths: [Int]) -> List<Size> {

@@ -23,13 +23,14 @@ test "without a table, all the layouts are joined" {
 
 type Length = Int where 1 <= it <= 10
 
-test "joining loses nothing, leaves no two lays that fit together, and is counted rightly" (
+test "joining loses nothing, leaves no two lays that fit together, and is measured rightly" (
   lengths: List<Length>,
 ) {
   job = table_job()
   layouts = joined(job, lengths.map(length => squares(job, length)))
   expect layouts.sum(layout => layout.length) == lengths.sum(length => Int(length))
-  expect layouts.size == lay_count(job, lengths.map(length => Int(length)))
+  expect layouts.map(layout => layout.length)
+    == joined_lengths(job, lengths.map(length => Int(length)))
   for i, layout in layouts {
     expect layout.length <= 10 and layout == squares(job, layout.placements.size)
     expect layouts[..i].all(earlier => earlier.length + layout.length > 10)

@@ -1,5 +1,6 @@
 // Everything that's printed comes from a Plan, and no Plan can be made without its claims.
 import ./boxes
+import ./cost { Cost }
 import ./job { Job }
 import ./layout { Fault }
 import ./lays { Lay, are_sound, cloth_in }
@@ -45,13 +46,11 @@ fn best_of_each(job: Job, found: [List<Lay>], packed: [List<Lay>]) -> List<List<
 
   var best = copy packed
   for i, round in found {
-    if cost(job, round) <= cost(job, best[i]) { best[i] = round }
+    if Cost.of_lays(job, round) <= Cost.of_lays(job, best[i]) { best[i] = round }
   }
 
   best
 }
-
-fn cost(job: Job, round: [Lay]) -> (Int, Int) { (lays.cloth_mm(job, round), round.size) }
 
 spec fn cloth_in_all(job: Job, by_round: [List<Lay>]) -> Int {
   by_round.sum(round => cloth_in(job, round))

@@ -91,7 +91,8 @@ test "the old lays are kept where sliding needs more lays for the same cloth" {
   order = order_of(30, :one_way, [block, block, frame, frame])
   plan = Plan(on_table(order, 100), Effort { tries: 1 })
   found = search.nest(plan.job, rounds.of(plan.job), Effort { tries: 1 })[0]
-  expect (cost(plan.job, found), cost(plan.job, plan.nested)) == ((200, 3), (200, 2))
+  expect Cost.of_lays(plan.job, found) == Cost { cloth_mm: 200, lay_count: 3 }
+  expect Cost.of_lays(plan.job, plan.nested) == Cost { cloth_mm: 200, lay_count: 2 }
 }
 
 test "asking for zigzag changes no lay of either method" (

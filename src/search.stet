@@ -2,6 +2,7 @@
 // It only proposes a layout: plan.stet checks it.
 import parallel
 import random
+import ./cost { Cost }
 import ./job { Job }
 import ./joining
 import ./layout { Layout }
@@ -25,16 +26,10 @@ fn usual_tries(piece_count: Size) -> Tries { (60_000 / piece_count).clamp(4, 200
 type Recipe { steps: List<Step>, room: Int }
 type Attempt { recipe: Recipe, outcome: SlidLayouts }
 
-// The cloth in one ply of every lay comes first, and then the number of lays. More room is better
-// after that, since it leaves more for the next change to use.
-fn Attempt.cost(self, job: Job) -> (Int, Int, Int, Int) {
-  count = @outcome.layouts.size
-  (
-    one_ply_mm(job, @outcome.layouts.sum(layout => layout.length), count),
-    count,
-    -@recipe.room,
-    @outcome.reach,
-  )
+// Of two that cost the same, the one with more room leaves more for the next change to use.
+fn Attempt.score(self, job: Job) -> (Cost, Int, Int) {
+  lengths = @outcome.layouts.map(layout => layout.length)
+  (Cost.of_one_ply(job, lengths), -@recipe.room, @outcome.reach)
 }
 
 // A way to cut a whole round: one outcome so many times, and another for any pieces that are left.
@@ -42,7 +37,7 @@ type Proposal {
   repeated: SlidLayouts,
   times: Size,
   rest: SlidLayouts,
-  cost: (Int, Int),  // the cloth in one ply of every lay, and the number of lays, once joined
+  cost: Cost,  // once joined
 }
 
 const nothing = SlidLayouts { layouts: [], reach: 0 }
@@ -50,8 +45,8 @@ const nothing = SlidLayouts { layouts: [], reach: 0 }
 fn Proposal.new(job: Job, take repeated: SlidLayouts, times: Size, rest: SlidLayouts) -> Proposal {
   var lengths = rest.layouts.map(layout => layout.length)
   for layout in repeated.layouts { lengths.grow_by(times, layout.length) }
-  count = joining.lay_count(job, lengths)
-  Proposal { repeated, times, rest, cost: (one_ply_mm(job, lengths.sum(), count), count) }
+  cost = Cost.of_one_ply(job, joining.joined_lengths(job, lengths))
+  Proposal { repeated, times, rest, cost }
 }
 
 fn Proposal.layouts(self, job: Job) -> List<Layout> {
@@ -59,10 +54,6 @@ fn Proposal.layouts(self, job: Job) -> List<Layout> {
   for layout in @repeated.layouts { parts.grow_by(@times, layout) }
   for layout in @rest.layouts { parts.push(layout) }
   joining.joined(job, parts)
-}
-
-fn one_ply_mm(job: Job, cells: Int, lay_count: Int) -> Int {
-  cells * job.order.cell_mm + lay_count * 2 * job.end_mm()
 }
 
 // Returns each round's lays.
@@ -141,7 +132,7 @@ fn finalists(
 
     // Taking ties lets the search drift to orders that can be improved.
     var challengers = attempted(job, shapes, recipes)
-    challengers.retain(attempt => attempt.cost(job) <= best.cost(job))
+    challengers.retain(attempt => attempt.score(job) <= best.score(job))
     for attempt in challengers {
       kept[sorted_lengths(attempt.outcome.layouts)] = attempt.outcome
     }
@@ -170,7 +161,7 @@ fn attempted(job: Job, shapes: [List<Shape>], recipes: [Recipe]) -> List<Attempt
 }
 
 fn best_of(job: Job, attempts: [Attempt]) -> Attempt {
-  attempts.min_by(attempt => attempt.cost(job)) else panic("there's always an order to try")
+  attempts.min_by(attempt => attempt.score(job)) else panic("there's always an order to try")
 }
 
 // Large pieces go first, so that small ones can fill the gaps. There are several ways to be large.
