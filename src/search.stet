@@ -2,9 +2,9 @@
 // It only proposes a layout: plan.stet checks it.
 import parallel
 import random
+import ./candidate { Candidate, parts_of }
 import ./cost { Cost }
 import ./job { Job }
-import ./joining
 import ./layout { Layout }
 import ./lays { Lay }
 import ./repeats
@@ -32,40 +32,17 @@ fn Attempt.score(self, job: Job) -> (Cost, Int, Int) {
   (Cost.of_one_ply(job, lengths), -@recipe.room, @outcome.reach)
 }
 
-// A way to cut a whole round: one outcome so many times, and another for any pieces that are left.
-type Proposal {
-  repeated: SlidLayouts,
-  times: Size,
-  rest: SlidLayouts,
-  cost: Cost,  // once joined
-}
-
-const nothing = SlidLayouts { layouts: [], reach: 0 }
-
-fn Proposal.new(job: Job, take repeated: SlidLayouts, times: Size, rest: SlidLayouts) -> Proposal {
-  var lengths = rest.layouts.map(layout => layout.length)
-  for layout in repeated.layouts { lengths.grow_by(times, layout.length) }
-  cost = Cost.of_one_ply(job, joining.joined_lengths(job, lengths))
-  Proposal { repeated, times, rest, cost }
-}
-
-fn Proposal.layouts(self, job: Job) -> List<Layout> {
-  var parts = List<Layout>()
-  for layout in @repeated.layouts { parts.grow_by(@times, layout) }
-  for layout in @rest.layouts { parts.push(layout) }
-  joining.joined(job, parts)
-}
-
 // Returns each round's lays.
 pub fn nest(job: Job, rounds: [Round], effort: Effort) -> List<List<Lay>> {
   tries = effort.tries else usual_tries(rounds.sum(round => outline_count(round.pieces)))
   shapes = shape.by_piece(job)
   rounds.map(round => {
-    whole = finalists(job, shapes, round.pieces, tries, effort.seed)
-    proposals = whole.map(outcome => Proposal(job, outcome, 1, nothing))
+    slid = finalists(job, shapes, round.pieces, tries, effort.seed)
+    candidates = slid.map(outcome => Candidate(job, parts_of(outcome.layouts)))
       + repeating(job, shapes, round.pieces, tries, effort.seed)
-    best = proposals.min_by(proposal => proposal.cost) else panic("there's always an order to try")
-    best.layouts(job).map(layout => Lay { plies: round.plies, layout })
+    best =
+      candidates.min_by(candidate => candidate.cost) else panic("there's always an order to try")
+    best.joined(job).map(layout => Lay { plies: round.plies, layout })
   })
 }
 
@@ -78,22 +55,21 @@ fn repeating(
   pieces: [Copies],
   tries: Tries,
   seed: u64,
-) -> List<Proposal> {
+) -> List<Candidate> {
   splits = repeats.splits(pieces, shapes, job.width())
   by_split = parallel.map(repeats.cheapest(splits, pieces, tries.ceil_div(4)), split => {
-    rest = if split.rest.is_empty() {
-      nothing
-    } else {
-      finalists(job, shapes, split.rest, 1, seed)[0]
+    var rest = List<candidate.Part>()
+    if not split.rest.is_empty() {
+      rest = parts_of(finalists(job, shapes, split.rest, 1, seed)[0].layouts)
     }
 
     // This counts the splits that aren't tried too, so that more tries never make a share smaller.
     share = (tries * split.times).ceil_div(2 * splits.size)
     short = finalists(job, shapes, split.short, share, seed)
-    short.map(outcome => Proposal(job, outcome, split.times, rest))
+    short.map(outcome => Candidate(job, parts_of(outcome.layouts, split.times) + rest))
   })
 
-  by_split.flat_map(proposals => proposals)
+  by_split.flat_map(candidates => candidates)
 }
 
 // Tries a few sorted orders, and then small changes to the best so far. Each round starts from the
