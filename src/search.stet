@@ -24,13 +24,17 @@ fn usual_tries(piece_count: Size) -> Tries { (60_000 / piece_count).clamp(4, 200
 
 // The room may be less than the table's, since short lays sometimes waste less than full ones.
 type Recipe { steps: List<Step>, room: Int }
-type Attempt { recipe: Recipe, outcome: SlidLayouts }
 
-// Of two that cost the same, the one with more room leaves more for the next change to use.
-fn Attempt.score(self, job: Job) -> (Cost, Int, Int) {
-  lengths = @outcome.layouts.map(layout => layout.length)
-  (Cost.of_one_ply(job, lengths), -@recipe.room, @outcome.reach)
-}
+// The lower score is better. Of two recipes that cost the same, the one with more room leaves more
+// for the next change to use. After that, the layouts' reach decides.
+type ScoredRecipe { recipe: Recipe, layouts: List<Layout>, score: (Cost, Int, Int) }
+
+// The search scores layouts before they're joined, and one that it passed on its way may join into
+// fewer lays than its best. So `others` has one for each other set of lengths that it started from,
+// or that matched or beat the best so far. More tries only add to those sets.
+data Finalists { best: List<Layout>, others: List<List<Layout>> }
+
+fn Finalists.best_first(take self) -> List<List<Layout>> { [@best] + @others }
 
 // Returns each round's lays.
 pub fn nest(job: Job, rounds: [Round], effort: Effort) -> List<List<Lay>> {
@@ -38,7 +42,7 @@ pub fn nest(job: Job, rounds: [Round], effort: Effort) -> List<List<Lay>> {
   shapes = shape.by_piece(job)
   rounds.map(round => {
     slid = finalists(job, shapes, round.pieces, tries, effort.seed)
-    candidates = slid.map(outcome => Candidate(job, parts_of(outcome.layouts)))
+    candidates = slid.best_first().map(layouts => Candidate(job, parts_of(layouts)))
       + repeating(job, shapes, round.pieces, tries, effort.seed)
     best =
       candidates.min_by(candidate => candidate.cost) else panic("there's always an order to try")
@@ -60,45 +64,38 @@ fn repeating(
   by_split = parallel.map(repeats.cheapest(splits, pieces, tries.ceil_div(4)), split => {
     var rest = List<candidate.Part>()
     if not split.rest.is_empty() {
-      rest = parts_of(finalists(job, shapes, split.rest, 1, seed)[0].layouts)
+      rest = parts_of(finalists(job, shapes, split.rest, 1, seed).best)
     }
 
     // This counts the splits that aren't tried too, so that more tries never make a share smaller.
     share = (tries * split.times).ceil_div(2 * splits.size)
     short = finalists(job, shapes, split.short, share, seed)
-    short.map(outcome => Candidate(job, parts_of(outcome.layouts, split.times) + rest))
+    short.best_first().map(layouts => Candidate(job, parts_of(layouts, split.times) + rest))
   })
 
   by_split.flat_map(candidates => candidates)
 }
 
-// Tries a few sorted orders, and then small changes to the best so far. Each round starts from the
+// Tries a few sorted orders, and then small changes to the best so far. Each search starts from the
 // seed, or more tries in one would change the next, perhaps for the worse.
-//
-// The best comes first in the result. An earlier outcome may still join into fewer lays, so one is
-// kept for each set of lengths that matched or beat the best before it. More tries only add to
-// those.
 fn finalists(
   job: Job,
   shapes: [List<Shape>],
   pieces: [Copies],
   tries: Tries,
   seed: u64,
-) -> List<SlidLayouts> {
+) -> Finalists {
   starts = sorted_orders(pieces, shapes).map(steps => Recipe { steps, room: job.room() })
   least_room = longest_shape(pieces, shapes)
-  var kept = Map<List<Int>, SlidLayouts>(), rng = random.new(seed)
-  first = attempted(job, shapes, starts.first_items(tries))
-  for attempt in first {
-    kept[sorted_lengths(attempt.outcome.layouts)] = attempt.outcome
-  }
-
-  var best = best_of(job, first)
+  var kept = Map<List<Int>, List<Layout>>(), rng = random.new(seed)
+  first = scored(job, shapes, starts.first_items(tries))
+  for tried in first { kept[sorted_lengths(tried.layouts)] = tried.layouts }
+  var best = best_of(first)
   for done in starts.size..tries by batch_size {
     var recipes = List<Recipe>()
     for _ in 0..min(batch_size, tries - done) {
       recipes.push(
-        if best.outcome.layouts.size > 1 and rng.below(4) == 0 {
+        if best.layouts.size > 1 and rng.below(4) == 0 {
           redivided(best.recipe, least_room, job.room(), edit rng)
         } else {
           Recipe { steps: varied(best.recipe.steps, shapes, edit rng), room: best.recipe.room }
@@ -107,16 +104,15 @@ fn finalists(
     }
 
     // Taking ties lets the search drift to orders that can be improved.
-    var challengers = attempted(job, shapes, recipes)
-    challengers.retain(attempt => attempt.score(job) <= best.score(job))
-    for attempt in challengers {
-      kept[sorted_lengths(attempt.outcome.layouts)] = attempt.outcome
-    }
-
-    if not challengers.is_empty() { best = best_of(job, challengers) }
+    var challengers = scored(job, shapes, recipes)
+    challengers.retain(tried => tried.score <= best.score)
+    for tried in challengers { kept[sorted_lengths(tried.layouts)] = tried.layouts }
+    if not challengers.is_empty() { best = best_of(challengers) }
   }
 
-  [best.outcome] + kept.values()
+  best_lengths = sorted_lengths(best.layouts)
+  kept.retain((lengths, _) => lengths != best_lengths)
+  Finalists { best: best.layouts, others: kept.values() }
 }
 
 fn sorted_lengths(layouts: [Layout]) -> List<Int> { layouts.map(layout => layout.length).sorted() }
@@ -130,14 +126,17 @@ fn longest_shape(pieces: [Copies], shapes: [List<Shape>]) -> Int {
   longest
 }
 
-fn attempted(job: Job, shapes: [List<Shape>], recipes: [Recipe]) -> List<Attempt> {
+fn scored(job: Job, shapes: [List<Shape>], recipes: [Recipe]) -> List<ScoredRecipe> {
   parallel.map(recipes, recipe => {
-    Attempt { recipe, outcome: slide.lay_out(shapes, job.width(), recipe.room, recipe.steps) }
+    SlidLayouts { layouts, reach } =
+      take slide.lay_out(shapes, job.width(), recipe.room, recipe.steps)
+    cost = Cost.of_one_ply(job, layouts.map(layout => layout.length))
+    ScoredRecipe { recipe, layouts, score: (cost, -recipe.room, reach) }
   })
 }
 
-fn best_of(job: Job, attempts: [Attempt]) -> Attempt {
-  attempts.min_by(attempt => attempt.score(job)) else panic("there's always an order to try")
+fn best_of(batch: [ScoredRecipe]) -> ScoredRecipe {
+  batch.min_by(tried => tried.score) else panic("there's always an order to try")
 }
 
 // Large pieces go first, so that small ones can fill the gaps. There are several ways to be large.
