@@ -203,5 +203,5 @@ legacy/ is the old C module, which runs in a sandbox, behind src/legacy.stet. sr
 the rules for a mask and their check, src/layout.stet those for a layout, and src/lays.stet those for
 all the lays together, and for how each is spread. src/outline.stet carries them over to the lines that
 are cut. src/rounds.stet chooses the plies, src/boxes.stet makes the old method's lays, src/slide.stet
-and src/search.stet do the nesting, src/repeats.stet lists the short layouts that could be repeated,
+and src/search.stet lay pieces out, src/repeats.stet tries repeats, src/nesting.stet chooses what to cut,
 src/joining.stet puts layouts end to end, and src/plan.stet makes a plan of it all.

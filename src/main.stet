@@ -5,11 +5,12 @@ import json
 import system
 import ./export
 import ./job
+import ./nesting { Effort }
 import ./order
 import ./picture
 import ./plan { Plan }
 import ./report
-import ./search { Effort, Tries }
+import ./search { Tries }
 
 type Format = text | json | svg
 

@@ -1,7 +1,7 @@
+import ./nesting { Effort }
 import ./order { Piece }
 import ./pose { Pose, Turn }
 import ./samples { Sample, bar, hook, on_table, order_of, with_zigzag }
-import ./search { Effort }
 
 test "a piece is drawn as it's seen on the table, and not mirrored" {
   picture = text(Plan(order_of(30, :one_way, [hook(1)])))

@@ -4,9 +4,9 @@ import ./cost { Cost }
 import ./job { Job }
 import ./layout { Fault }
 import ./lays { Lay, are_sound, cloth_in }
+import ./nesting { Effort }
 import ./order { Order }
 import ./rounds
-import ./search { Effort }
 
 pub type Plan {
   pub readonly job: Job,
@@ -35,7 +35,7 @@ pub fn Plan.new(order: Order, effort: Effort = Effort {}) -> Plan {
   boxed = in_cutting_order(job, packed)
   if lays.find_fault(job, boxed) is some(fault) { fail BadOldLayout { fault } }
 
-  nested = in_cutting_order(job, best_of_each(job, search.nest(job, all_rounds, effort), packed))
+  nested = in_cutting_order(job, best_of_each(job, nesting.nest(job, all_rounds, effort), packed))
   if lays.find_fault(job, nested) is some(fault) { panic("the nested layout {fault.description}") }
   Plan { job, boxed, nested }
 }

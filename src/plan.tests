@@ -54,7 +54,7 @@ test "on one-way cloth, every copy of a crosswise piece has the print the same w
 
 test "the old layout is kept where sliding does worse" {
   plan = Plan(block_wall_and_bar(), Effort { tries: 1 })
-  found = search.nest(plan.job, rounds.of(plan.job), Effort { tries: 1 })[0]
+  found = nesting.nest(plan.job, rounds.of(plan.job), Effort { tries: 1 })[0]
   expect (found[0].layout.length, plan.boxed[0].layout.length) == (11, 7)
   expect plan.nested == plan.boxed
 }
@@ -90,7 +90,7 @@ test "the old lays are kept where sliding needs more lays for the same cloth" {
   frame = piece("frame", 1, [(0, 0), (6, 0), (6, 3), (5, 3), (5, 1), (1, 1), (1, 3), (0, 3)])
   order = order_of(30, :one_way, [block, block, frame, frame])
   plan = Plan(on_table(order, 100), Effort { tries: 1 })
-  found = search.nest(plan.job, rounds.of(plan.job), Effort { tries: 1 })[0]
+  found = nesting.nest(plan.job, rounds.of(plan.job), Effort { tries: 1 })[0]
   expect Cost.of_lays(plan.job, found) == Cost { cloth_mm: 200, lay_count: 3 }
   expect Cost.of_lays(plan.job, plan.nested) == Cost { cloth_mm: 200, lay_count: 2 }
 }

@@ -2,12 +2,13 @@ import ./order { Quantity }
 import ./rounds { one_by_one }
 import ./samples { bar, job_of }
 
-// Each piece is one cell, on cloth that's one cell wide.
+// Each piece is one cell, on cloth that's one cell wide. The budget is the work of so many tries
+// of the whole round.
 fn splits_of(quantities: [Quantity], tries: Int) -> List<Split> {
   job = job_of(10, :one_way, quantities.map(quantity => bar(quantity, 1)))
   shapes = shape.by_piece(job)
   pieces = rounds.singly(job).pieces
-  cheapest(splits(pieces, shapes, job.width()), pieces, tries)
+  affordable(splits(pieces, shapes, job.width()), tries * work(pieces))
 }
 
 fn described(quantities: [Quantity], tries: Int) -> Text {

@@ -1,7 +1,7 @@
+import ./nesting { Effort }
 import ./order { Order, Piece }
 import ./pose { Pose, Turn }
 import ./samples { hook, order_of, piece }
-import ./search { Effort }
 
 test "a mirrored piece says yes, in a report of the nested layout" {
   // On one-way cloth, the ess only fits into the zed if it's mirrored.

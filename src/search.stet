@@ -1,26 +1,17 @@
-// Looks for a good order in which to lay the pieces, or a few of them whose layout can be repeated.
-// It only proposes a layout: plan.stet checks it.
+// Looks for a good order in which to slide some pieces onto the cloth.
 import parallel
 import random
-import ./candidate { Candidate, parts_of }
 import ./cost { Cost }
 import ./job { Job }
 import ./layout { Layout }
-import ./lays { Lay }
-import ./repeats
-import ./rounds { Copies, Round, one_by_one, outline_count }
+import ./rounds { Copies, one_by_one }
 import ./shape { Shape }
 import ./slide { SlidLayouts, Step }
 
 pub type Tries = Int where it >= 1
 
-pub data Effort { tries: Tries? = none, seed: u64 = 1 }
-
 // Orders are tried this many at a time. It's fixed, so the result doesn't depend on the machine.
 const batch_size = 8
-
-// A try's time grows with the pieces to cut times their kinds, so a large order gets fewer.
-fn usual_tries(piece_count: Size) -> Tries { (60_000 / piece_count).clamp(4, 2000) }
 
 // The room may be less than the table's, since short lays sometimes waste less than full ones.
 type Recipe { steps: List<Step>, room: Int }
@@ -32,53 +23,13 @@ type ScoredRecipe { recipe: Recipe, layouts: List<Layout>, score: (Cost, Int, In
 // The search scores layouts before they're joined, and one that it passed on its way may join into
 // fewer lays than its best. So `others` has one for each other set of lengths that it started from,
 // or that matched or beat the best so far. More tries only add to those sets.
-data Finalists { best: List<Layout>, others: List<List<Layout>> }
+pub data Finalists { best: List<Layout>, others: List<List<Layout>> }
 
-fn Finalists.best_first(take self) -> List<List<Layout>> { [@best] + @others }
-
-// Returns each round's lays.
-pub fn nest(job: Job, rounds: [Round], effort: Effort) -> List<List<Lay>> {
-  tries = effort.tries else usual_tries(rounds.sum(round => outline_count(round.pieces)))
-  shapes = shape.by_piece(job)
-  rounds.map(round => {
-    slid = finalists(job, shapes, round.pieces, tries, effort.seed)
-    candidates = slid.best_first().map(layouts => Candidate(job, parts_of(layouts)))
-      + repeating(job, shapes, round.pieces, tries, effort.seed)
-    best =
-      candidates.min_by(candidate => candidate.cost) else panic("there's always an order to try")
-    best.joined(job).map(layout => Lay { plies: round.plies, layout })
-  })
-}
-
-// Trying each split once may take a quarter of the work of the round's own tries, and searching
-// their short layouts takes a half. The rest always gets one try, since a shorter layout might join
-// worse.
-fn repeating(
-  job: Job,
-  shapes: [List<Shape>],
-  pieces: [Copies],
-  tries: Tries,
-  seed: u64,
-) -> List<Candidate> {
-  splits = repeats.splits(pieces, shapes, job.width())
-  by_split = parallel.map(repeats.cheapest(splits, pieces, tries.ceil_div(4)), split => {
-    var rest = List<candidate.Part>()
-    if not split.rest.is_empty() {
-      rest = parts_of(finalists(job, shapes, split.rest, 1, seed).best)
-    }
-
-    // This counts the splits that aren't tried too, so that more tries never make a share smaller.
-    share = (tries * split.times).ceil_div(2 * splits.size)
-    short = finalists(job, shapes, split.short, share, seed)
-    short.best_first().map(layouts => Candidate(job, parts_of(layouts, split.times) + rest))
-  })
-
-  by_split.flat_map(candidates => candidates)
-}
+pub fn Finalists.best_first(take self) -> List<List<Layout>> { [@best] + @others }
 
 // Tries a few sorted orders, and then small changes to the best so far. Each search starts from the
 // seed, or more tries in one would change the next, perhaps for the worse.
-fn finalists(
+pub fn finalists(
   job: Job,
   shapes: [List<Shape>],
   pieces: [Copies],
