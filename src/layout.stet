@@ -116,17 +116,14 @@ pub proof fn a_cell_is_cut_once_and_from_real_cloth(
 
 // The check.
 
-pub table Fault  | description: Str {
-  unknown_piece  | "has a piece that wasn't ordered"
-  wrong_quantity | "has a piece in the wrong quantity"
-  wrong_pose     | "mirrors or turns a piece in a way that isn't allowed"
-  off_cloth      | "has a piece that's off the cloth"
-  off_table      | "doesn't fit the table"
-  wrong_length   | "doesn't end where its last piece does"
-  out_of_order   | "doesn't list its pieces in order along the roll"
-  bare_stretch   | "leaves a stretch of the roll bare"
-  overlap        | "has two pieces that overlap"
-  joinable       | "has two lays that would fit the table together"
+pub table Fault | description: Str {
+  unknown_piece | "has a piece that wasn't ordered"
+  wrong_pose    | "mirrors or turns a piece in a way that isn't allowed"
+  off_cloth     | "has a piece that's off the cloth"
+  wrong_length  | "doesn't end where its last piece does"
+  out_of_order  | "doesn't list its pieces in order along the roll"
+  bare_stretch  | "leaves a stretch of the roll bare"
+  overlap       | "has two pieces that overlap"
 }
 
 pub fn Layout.find_fault(self, job: Job) -> Fault? {

@@ -1,6 +1,6 @@
 // The lays that an order is cut from, the rules for them, and the check of those rules.
 import ./job { Job }
-import ./layout { Fault, Layout, is_in_order, is_sound }
+import ./layout { Layout, is_in_order, is_sound }
 import ./order { Plies, Spread }
 
 // A stack of equal lengths of cloth, and the layout that's cut through them all.
@@ -104,13 +104,24 @@ spec fn cannot_be_joined(job: Job, lays: [Lay]) -> Bool {
 
 // The check.
 
+pub type Fault = wrong_quantity | off_table | joinable | in_layout(layout.Fault)
+
+pub fn Fault.description(self) -> Str {
+  match self {
+    :wrong_quantity => "has a piece in the wrong quantity"
+    :off_table => "doesn't fit the table"
+    :joinable => "has two lays that would fit the table together"
+    :in_layout(fault) => fault.description
+  }
+}
+
 pub fn find_fault(job: Job, lays: [Lay]) -> Fault? {
   claim (result is none) == are_sound(job, lays)
 
   if any_wrong_quantity(job, lays) { return :wrong_quantity }
   if any_off_table(job, lays) { return :off_table }
   for lay in lays {
-    if lay.layout.find_fault(job) is some(fault) { return fault }
+    if lay.layout.find_fault(job) is some(fault) { return :in_layout(fault) }
   }
 
   if any_joinable(job, lays) { return :joinable }

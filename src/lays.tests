@@ -21,7 +21,8 @@ test "every ply of every lay counts towards a quantity" {
   job = Job(on_table(order_of(20, :two_way, [hook(7)]), 100, 0, 4))
   expect find_fault(job, [hooks(job, 2, 3), hooks(job, 1)]) is none
   expect find_fault(job, [hooks(job, 2, each(2, 4)), hooks(job, 1)]) == :wrong_quantity
-  expect find_fault(job, [hooks(job, 2, 3), hooks(job, 1), hooks(job, 0)]) == :wrong_length
+  expect find_fault(job, [hooks(job, 2, 3), hooks(job, 1), hooks(job, 0)])
+    == :in_layout(:wrong_length)
 }
 
 test "a lay has to fit the table with both of its ends, and in its plies" {

@@ -2,8 +2,8 @@
 import ./boxes
 import ./cost { Cost }
 import ./job { Job }
-import ./layout { Fault }
-import ./lays { Lay, are_sound, cloth_in }
+import ./layout
+import ./lays { Fault, Lay, are_sound, cloth_in }
 import ./nesting { Effort }
 import ./order { Order }
 import ./rounds
@@ -20,7 +20,7 @@ pub type Plan {
 pub data BadOldLayout { fault: Fault }
 
 pub BadOldLayout is Shown {
-  fn text(self) -> Text { "the old module's layout {@fault.description}" }
+  fn text(self) -> Text { "the old module's layout {@fault.description()}" }
 }
 
 pub fn Plan.new(order: Order, effort: Effort = Effort {}) -> Plan {
@@ -28,15 +28,18 @@ pub fn Plan.new(order: Order, effort: Effort = Effort {}) -> Plan {
 
   job = Job(order)
   all_rounds = rounds.of(job)
-  packed = all_rounds.map(round => boxes.lays_for(job, round)) catch Fault(fault) {
-    fail BadOldLayout { fault }
+  packed = all_rounds.map(round => boxes.lays_for(job, round)) catch layout.Fault(fault) {
+    fail BadOldLayout { fault: :in_layout(fault) }
   }
 
   boxed = in_cutting_order(job, packed)
   if lays.find_fault(job, boxed) is some(fault) { fail BadOldLayout { fault } }
 
   nested = in_cutting_order(job, best_of_each(job, nesting.nest(job, all_rounds, effort), packed))
-  if lays.find_fault(job, nested) is some(fault) { panic("the nested layout {fault.description}") }
+  if lays.find_fault(job, nested) is some(fault) {
+    panic("the nested layout {fault.description()}")
+  }
+
   Plan { job, boxed, nested }
 }
 

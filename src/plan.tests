@@ -20,17 +20,17 @@ test "the old method turns a piece that's on the crosswise grain" {
 
 test "a wrong answer from the old module is refused" {
   (second, fault) = each(
-    (Spot { x: 2, y: 0, is_turned: false }, Fault.overlap),
-    (Spot { x: 3, y: 1, is_turned: false }, Fault.off_cloth),
-    (Spot { x: 3, y: 0, is_turned: true }, Fault.wrong_pose),
-    (Spot { x: 4, y: 0, is_turned: false }, Fault.bare_stretch),
-    (Spot { x: 1 << 55, y: 0, is_turned: false }, Fault.bare_stretch),
+    (Spot { x: 2, y: 0, is_turned: false }, layout.Fault.overlap),
+    (Spot { x: 3, y: 1, is_turned: false }, layout.Fault.off_cloth),
+    (Spot { x: 3, y: 0, is_turned: true }, layout.Fault.wrong_pose),
+    (Spot { x: 4, y: 0, is_turned: false }, layout.Fault.bare_stretch),
+    (Spot { x: 1 << 55, y: 0, is_turned: false }, layout.Fault.bare_stretch),
   )
 
   Legacy.pack_boxes.answer_next([Spot { x: 0, y: 0, is_turned: false }, second])
   order = order_of(20, :two_way, [hook(2)])
   _ = Plan(each(order, on_table(order, 30))) catch BadOldLayout(e) {
-    expect e.fault == fault
+    expect e.fault == :in_layout(fault)
     return
   }
 
