@@ -12,7 +12,7 @@ data Cut { piece: Text, turn_degrees: Int, is_mirrored: Bool, outline: List<(Int
 data CuttingLay { length_mm: Int, plies: Int, spread: Spread? = none, cuts: List<Cut> }
 
 // It has `lays` if the order has a table, and otherwise `cuts`.
-data CuttingLayout {
+data CuttingPlan {
   cloth_width_mm: Int,
   bounding_box_length_mm: Int,
   nested_length_mm: Int,
@@ -20,19 +20,19 @@ data CuttingLayout {
   lays: List<CuttingLay>? = none,
 }
 
-CuttingLayout is Json
+CuttingPlan is Json
 
 pub fn text(plan: Plan) -> Text {
-  var layout = CuttingLayout {
+  var exported = CuttingPlan {
     cloth_width_mm: plan.job.order.cloth.width_mm,
     bounding_box_length_mm: plan.boxed_mm(),
     nested_length_mm: plan.nested_mm(),
   }
 
   if plan.job.order.table is none {
-    layout.cuts = cuts_in(plan.job, plan.nested[0])
+    exported.cuts = cuts_in(plan.job, plan.nested[0])
   } else {
-    layout.lays = plan.nested.map(lay => CuttingLay {
+    exported.lays = plan.nested.map(lay => CuttingLay {
       length_mm: lay.length_mm(plan.job),
       plies: lay.plies,
       spread: if plan.job.asks_for_zigzag() { lay.spread(plan.job) } else { none },
@@ -40,7 +40,7 @@ pub fn text(plan: Plan) -> Text {
     })
   }
 
-  json.encode(layout) + "\n"
+  json.encode(exported) + "\n"
 }
 
 fn cuts_in(job: Job, lay: Lay) -> List<Cut> {

@@ -24,6 +24,10 @@ pub fn Lane.first_room(self, from: Int, length: Side) -> Int {
   var x = from, at = first
   while x < @end and at <= (x + length - 1) >> @section_bits {
     taken = @sections[at]
+
+    // Only the first section has stretches before `from`, so the later ones are walked from their
+    // start. Searching those too made orders of many kinds, which pass long full lanes, twice as
+    // slow.
     passed = if at == first { taken.partition_point(stretch => stretch.end <= from) } else { 0 }
     for stretch in taken[passed..] {
       if x + length <= stretch.start { return x }

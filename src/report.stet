@@ -26,13 +26,17 @@ pub fn warnings(plan: Plan) -> List<Text> {
   for index, lay in plan.nested {
     twice_used = lay.layout.placements.sum(placement => twice_areas[placement.piece])
     between_ends = lay.layout.length * order.cell_mm * order.cloth.width_mm
-    if lay.plies > 1 and twice_used < between_ends {
+    if lay.plies > 1 and is_under_half(twice_used, between_ends) {
       lines.push("lay {index + 1} uses under half of its cloth, so a lower max_plies may save some")
     }
   }
 
   lines
 }
+
+// An outline's area may end in a half, so it's kept doubled. Being under half of the cloth's area
+// is the same as its double being under all of it, and that needs no rounding.
+fn is_under_half(twice_used: Int, cloth_area: Int) -> Bool { twice_used < cloth_area }
 
 pub fn heading(job: Job, number: Int, lay: Lay) -> Text {
   spread = if lay.spread(job) == :zigzag { ", zigzag" } else { "" }
