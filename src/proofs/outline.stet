@@ -48,6 +48,7 @@ spec fn is_in_cell(point: Point, origin: Point, cell_mm: Int, x: Int, y: Int) ->
 
 // The layout's rules are about cells. This carries them over to what's cut: a point of the drawing
 // that's in a cell of the mask is put in a cell of the cloth that this placement covers.
+// Unlike the lemma above, it includes a cell's rim, and the cells that the piece doesn't need.
 pub proof fn the_drawing_stays_in_its_cells(
   job: Job,
   placement: Placement,
@@ -69,22 +70,8 @@ pub proof fn the_drawing_stays_in_its_cells(
   claim is_in_cell(cut, Point { x: job.end_mm(), y: 0 }, job.order.cell_mm, x, y)
 }
 
-pub proof fn only_mirroring_changes_the_hand(
-  job: Job,
-  placement: Placement,
-  drawn: [Point; 3],
-  cut: [Point; 3],
-) {
-  require placement.piece < job.masks.size
-  require cut[0] == locate(job, placement, drawn[0]),
-    cut[1] == locate(job, placement, drawn[1]),
-    cut[2] == locate(job, placement, drawn[2])
-
-  spec before = bend(drawn[0], drawn[1], drawn[2])
-  claim bend(cut[0], cut[1], cut[2]) == if placement.pose.is_mirrored { -before } else { before }
-}
-
-proof fn a_step_is_only_flipped_and_turned(
+// This holds for any placement, so a piece changes its hand exactly when its pose is mirrored.
+pub proof fn a_step_is_only_flipped_and_turned(
   job: Job,
   placement: Placement,
   from: Point,
