@@ -2,6 +2,7 @@
 import sim
 import server/scenarios { CommandResult, run_command }
 import ./geometry { Point }
+import ./inputs { Input, Table, gusset, one_way, piece, rectangle, step, two_way }
 import ./legacy { Bounds, CellSize, Corner, Legacy, Margin, Spot }
 import ./mask { Mask, Side }
 
@@ -15,8 +16,20 @@ const hooks = """
   }
   """
 
-fn with_tool(scene: fn()) {
-  scenarios.run(main, autostart: false, files: [("hooks.json", hooks)], scene)
+// Runs the command on a new machine, where the order above is in hooks.json.
+fn run(arguments: Str, stdin: Str = "") -> CommandResult {
+  var answer: CommandResult? = none
+  scenarios.run(main, autostart: false, files: [("hooks.json", hooks)], () => {
+    answer = run_command(arguments, input: stdin)
+  })
+
+  answer else panic("the command didn't run")
+}
+
+fn answer_to(input: Input, options: Str = "") -> CommandResult { run("- {options}", input.text()) }
+
+fn refusal(message: Str) -> CommandResult {
+  CommandResult { exit_code: 1, stderr: "nest: {message}\n" }
 }
 
 test "it prints both lengths and the layout" with scenarios {
@@ -31,10 +44,8 @@ test "it prints both lengths and the layout" with scenarios {
 
     """
 
-  with_tool(() => {
-    expect run_command("hooks.json") == CommandResult { stdout }
-    expect run_command("-", input: hooks) == CommandResult { stdout }
-  })
+  expect run("hooks.json") == CommandResult { stdout }
+  expect run("-", hooks) == CommandResult { stdout }
 }
 
 test "JSON has each outline as it lies on the cloth" with scenarios {
@@ -45,9 +56,7 @@ test "JSON has each outline as it lies on the cloth" with scenarios {
     + `"outline":[[400,200],[100,200],[100,100],[300,100],[300,0],[400,0]]}]}`
     + "\n"
 
-  with_tool(() => {
-    expect run_command("hooks.json --format json") == CommandResult { stdout }
-  })
+  expect run("hooks.json --format json") == CommandResult { stdout }
 }
 
 test "a bad order exits with 1, and prints no layout" with scenarios {
@@ -57,28 +66,20 @@ test "a bad order exits with 1, and prints no layout" with scenarios {
     ("200,", "199,", `"hook" needs 200 mm across the cloth with its margins, and there are 100 mm`),
   )
 
-  with_tool(() => {
-    expect run_command("-", input: hooks.replace(right, wrong))
-      == CommandResult { exit_code: 1, stderr: "nest: {message}\n" }
-  })
+  expect run("-", hooks.replace(right, wrong)) == refusal(message)
 }
 
 test "a missing file or a wrong command line exits with 2" with scenarios {
-  with_tool(() => {
-    expect run_command("x")
-      == CommandResult { exit_code: 2, stderr: "nest: \"x\": no such file or folder\n" }
-    expect run_command("").exit_code == 2
-    expect run_command("hooks.json --tries 0").exit_code == 2
-  })
+  expect run("x") == CommandResult { exit_code: 2, stderr: "nest: \"x\": no such file or folder\n" }
+  expect run("").exit_code == 2
+  expect run("hooks.json --tries 0").exit_code == 2
 }
 
 test "a wrong layout from the old module exits with 4, and isn't printed" with scenarios {
   spot = Spot { x: 0, y: 0, is_turned: false }
   Legacy.pack_boxes.answer_next([spot, spot])
   stderr = "nest: the old module's layout has two pieces that overlap\n"
-  with_tool(() => {
-    expect run_command("hooks.json") == CommandResult { exit_code: 4, stderr }
-  })
+  expect run("hooks.json") == CommandResult { exit_code: 4, stderr }
 }
 
 const hook_mask = Mask {
@@ -100,9 +101,7 @@ test "a wrong mask from the old module exits with 4, and no layout is printed" w
 
   Legacy.make_mask.answer_next(wrong)
   stderr = "nest: the old module's mask of \"hook\" {flaw}\n"
-  with_tool(() => {
-    expect run_command("hooks.json") == CommandResult { exit_code: 4, stderr }
-  })
+  expect run("hooks.json") == CommandResult { exit_code: 4, stderr }
 }
 
 type Breakdown = error | crash_in_mask | crash_in_packing
@@ -132,9 +131,7 @@ test "an error or a crash in the old module exits with 4" with scenarios {
   sim.allow_panics(1)
   stderr = "nest: the old module failed: {reason}\n"
   with Legacy = BrokenLegacy { breakdown } {
-    with_tool(() => {
-      expect run_command("hooks.json") == CommandResult { exit_code: 4, stderr }
-    })
+    expect run("hooks.json") == CommandResult { exit_code: 4, stderr }
   }
 }
 
@@ -149,12 +146,11 @@ test "a damaged order is either planned or refused" (position: u16, new_byte: u8
 }
 
 test "pieces are nested in a lay that just fits the table" with scenarios {
-  input = """
-    \{"cloth": \{"width_mm": 100, "direction": "two_way"}, "margin_mm": 0,
-     "table": \{"length_mm": 340, "end_mm": 20, "max_plies": 4}, "pieces": [
-      \{"name": "step", "quantity": 8, "hand": "left_only", "grain": "lengthwise",
-       "outline": [[0, 0], [200, 0], [200, 50], [100, 50], [100, 100], [0, 100]]}]}
-    """
+  input = Input {
+    cloth: two_way(100),
+    table: Table { length_mm: 340, end_mm: 20, max_plies: 4 },
+    pieces: [piece("step", 8, step)],
+  }
 
   stdout = """
     Bounding boxes  1920 mm
@@ -168,18 +164,16 @@ test "pieces are nested in a lay that just fits the table" with scenarios {
 
     """
 
-  with_tool(() => {
-    expect run_command("-", input: input) == CommandResult { stdout }
-  })
+  expect answer_to(input) == CommandResult { stdout }
 }
 
 test "a lay is whole cells and its two ends, and positions are from the cut end" with scenarios {
-  input = """
-    \{"cloth": \{"width_mm": 100, "direction": "one_way"}, "margin_mm": 3,
-     "table": \{"length_mm": 323, "end_mm": 12, "max_plies": 1}, "pieces": [
-      \{"name": "cuff", "quantity": 3, "hand": "left_only", "grain": "lengthwise",
-       "outline": [[0, 0], [94, 0], [94, 94], [0, 94]]}]}
-    """
+  input = Input {
+    cloth: one_way(100),
+    margin_mm: 3,
+    table: Table { length_mm: 323, end_mm: 12, max_plies: 1 },
+    pieces: [piece("cuff", 3, rectangle(94, 94))],
+  }
 
   stdout = """
     Bounding boxes  348 mm
@@ -197,22 +191,19 @@ test "a lay is whole cells and its two ends, and positions are from the cut end"
 
     """
 
-  with_tool(() => {
-    expect run_command("-", input: input) == CommandResult { stdout }
-  })
+  expect answer_to(input) == CommandResult { stdout }
 }
 
 test "lays go by most plies and then by length, each with its own list" with scenarios {
-  input = """
-    \{"cloth": \{"width_mm": 100, "direction": "one_way"}, "margin_mm": 0,
-     "table": \{"length_mm": 220, "end_mm": 10, "max_plies": 8}, "pieces": [
-      \{"name": "front", "quantity": 10, "hand": "left_only", "grain": "lengthwise",
-       "outline": [[0, 0], [150, 0], [150, 100], [0, 100]]},
-      \{"name": "back", "quantity": 10, "hand": "right_only", "grain": "lengthwise",
-       "outline": [[0, 0], [200, 0], [200, 100], [0, 100]]},
-      \{"name": "neck facing", "quantity": 1, "hand": "left_only", "grain": "lengthwise",
-       "outline": [[0, 0], [120, 0], [120, 100], [0, 100]]}]}
-    """
+  input = Input {
+    cloth: one_way(100),
+    table: Table { length_mm: 220, end_mm: 10, max_plies: 8 },
+    pieces: [
+      piece("front", 10, rectangle(150, 100)),
+      piece("back", 10, rectangle(200, 100), hand: "right_only"),
+      piece("neck facing", 1, rectangle(120, 100)),
+    ],
+  }
 
   stdout = """
     Bounding boxes  4040 mm
@@ -241,20 +232,15 @@ test "lays go by most plies and then by length, each with its own list" with sce
 
     """
 
-  with_tool(() => {
-    expect run_command("-", input: input) == CommandResult { stdout }
-  })
+  expect answer_to(input) == CommandResult { stdout }
 }
 
 test "a round draws a piece as often as its plies go into what's owed" with scenarios {
-  input = """
-    \{"cloth": \{"width_mm": 100, "direction": "one_way"}, "margin_mm": 0,
-     "table": \{"length_mm": 200, "end_mm": 0, "max_plies": 50}, "pieces": [
-      \{"name": "cuff", "quantity": 11, "hand": "left_only", "grain": "lengthwise",
-       "outline": [[0, 0], [100, 0], [100, 100], [0, 100]]},
-      \{"name": "yoke", "quantity": 4, "hand": "left_only", "grain": "lengthwise",
-       "outline": [[0, 0], [150, 0], [150, 100], [0, 100]]}]}
-    """
+  input = Input {
+    cloth: one_way(100),
+    table: Table { length_mm: 200, end_mm: 0, max_plies: 50 },
+    pieces: [piece("cuff", 11, rectangle(100, 100)), piece("yoke", 4, rectangle(150, 100))],
+  }
 
   stdout = """
     Bounding boxes  1700 mm
@@ -276,18 +262,16 @@ test "a round draws a piece as often as its plies go into what's owed" with scen
 
     """
 
-  with_tool(() => {
-    expect run_command("-", input: input) == CommandResult { stdout }
-  })
+  expect answer_to(input) == CommandResult { stdout }
 }
 
 test "with a table, JSON has lays in place of cuts" with scenarios {
-  input = """
-    \{"cloth": \{"width_mm": 100, "direction": "one_way"}, "margin_mm": 3,
-     "table": \{"length_mm": 1000, "end_mm": 25, "max_plies": 3}, "pieces": [
-      \{"name": "cuff", "quantity": 7, "hand": "left_only", "grain": "lengthwise",
-       "outline": [[0, 0], [94, 0], [94, 94], [0, 94]]}]}
-    """
+  input = Input {
+    cloth: one_way(100),
+    margin_mm: 3,
+    table: Table { length_mm: 1000, end_mm: 25, max_plies: 3 },
+    pieces: [piece("cuff", 7, rectangle(94, 94))],
+  }
 
   stdout = `{"cloth_width_mm":100,"bounding_box_length_mm":900,"nested_length_mm":900,"lays":[`
     + `{"length_mm":250,"plies":3,"cuts":[`
@@ -300,18 +284,15 @@ test "with a table, JSON has lays in place of cuts" with scenarios {
     + `"outline":[[28,3],[122,3],[122,97],[28,97]]}]}]}`
     + "\n"
 
-  with_tool(() => {
-    expect run_command("- --format json", input: input) == CommandResult { stdout }
-  })
+  expect answer_to(input, "--format json") == CommandResult { stdout }
 }
 
 test "a crosswise piece fits the table once it's turned" with scenarios {
-  input = """
-    \{"cloth": \{"width_mm": 300, "direction": "one_way"}, "margin_mm": 0,
-     "table": \{"length_mm": 140, "end_mm": 20, "max_plies": 8}, "pieces": [
-      \{"name": "band", "quantity": 2, "hand": "left_only", "grain": "crosswise",
-       "outline": [[0, 0], [300, 0], [300, 100], [0, 100]]}]}
-    """
+  input = Input {
+    cloth: one_way(300),
+    table: Table { length_mm: 140, end_mm: 20, max_plies: 8 },
+    pieces: [piece("band", 2, rectangle(300, 100), grain: "crosswise")],
+  }
 
   stdout = """
     Bounding boxes  280 mm
@@ -324,64 +305,48 @@ test "a crosswise piece fits the table once it's turned" with scenarios {
 
     """
 
-  with_tool(() => {
-    expect run_command("-", input: input) == CommandResult { stdout }
-  })
+  expect answer_to(input) == CommandResult { stdout }
 }
 
 test "a piece that fits the table only where it's too wide is refused" with scenarios {
-  input = """
-    \{"cloth": \{"width_mm": 200, "direction": "two_way"}, "margin_mm": 0,
-     "table": \{"length_mm": 339, "end_mm": 20, "max_plies": 8}, "pieces": [
-      \{"name": "bag", "quantity": 1, "hand": "either", "grain": "free",
-       "outline": [[0, 0], [300, 0], [300, 100], [0, 100]]}]}
-    """
+  input = Input {
+    cloth: two_way(200),
+    table: Table { length_mm: 339, end_mm: 20, max_plies: 8 },
+    pieces: [piece("bag", 1, rectangle(300, 100), hand: "either", grain: "free")],
+  }
 
   message = `"bag" needs a lay of 340 mm with its margins and the ends, and the table is 339 mm`
-  with_tool(() => {
-    expect run_command("-", input: input)
-      == CommandResult { exit_code: 1, stderr: "nest: {message}\n" }
-  })
+  expect answer_to(input) == refusal(message)
 }
 
 test "a table of no plies is a bad order" with scenarios {
-  input = """
-    \{"cloth": \{"width_mm": 100, "direction": "one_way"}, "margin_mm": 0,
-     "table": \{"length_mm": 1000, "end_mm": 20, "max_plies": 0}, "pieces": [
-      \{"name": "cuff", "quantity": 1, "hand": "left_only", "grain": "lengthwise",
-       "outline": [[0, 0], [100, 0], [100, 100], [0, 100]]}]}
-    """
+  input = Input {
+    cloth: one_way(100),
+    table: Table { length_mm: 1000, end_mm: 20, max_plies: 0 },
+    pieces: [piece("cuff", 1, rectangle(100, 100))],
+  }
 
   message = `"table.max_plies": must be 1 to 500`
-  with_tool(() => {
-    expect run_command("-", input: input)
-      == CommandResult { exit_code: 1, stderr: "nest: {message}\n" }
-  })
+  expect answer_to(input) == refusal(message)
 }
 
 test "an unknown or null spread is a bad order" with scenarios {
   (spread, reason) = each((`"folded"`, "must be face_up or zigzag"), ("null", "is null"))
-  input = """
-    \{"cloth": \{"width_mm": 100, "direction": "two_way"}, "margin_mm": 0,
-     "table": \{"length_mm": 1000, "end_mm": 20, "max_plies": 4, "spread": {spread}}, "pieces": [
-      \{"name": "cuff", "quantity": 4, "hand": "either", "grain": "lengthwise",
-       "outline": [[0, 0], [100, 0], [100, 100], [0, 100]]}]}
-    """
+  input = Input {
+    cloth: two_way(100),
+    table: Table { length_mm: 1000, end_mm: 20, max_plies: 4, spread: "zigzag" },
+    pieces: [piece("cuff", 4, rectangle(100, 100), hand: "either")],
+  }
 
-  with_tool(() => {
-    expect run_command("-", input: input)
-      == CommandResult { exit_code: 1, stderr: "nest: \"table.spread\": {reason}\n" }
-  })
+  expect run("-", input.text().replace(`"zigzag"`, spread)) == refusal("\"table.spread\": {reason}")
 }
 
 test "a zigzag lay says so in its heading" with scenarios {
-  input = """
-    \{"cloth": \{"width_mm": 100, "direction": "two_way"}, "margin_mm": 0,
-     "table": \{"length_mm": 340, "end_mm": 20, "max_plies": 4, "spread": "zigzag"},
-     "pieces": [
-      \{"name": "band", "quantity": 8, "hand": "either", "grain": "lengthwise",
-       "outline": [[0, 0], [150, 0], [150, 100], [0, 100]]}]}
-    """
+  input = Input {
+    cloth: two_way(100),
+    table: Table { length_mm: 340, end_mm: 20, max_plies: 4, spread: "zigzag" },
+    pieces: [piece("band", 8, rectangle(150, 100), hand: "either")],
+  }
 
   stdout = """
     Bounding boxes  1360 mm
@@ -395,19 +360,16 @@ test "a zigzag lay says so in its heading" with scenarios {
 
     """
 
-  with_tool(() => {
-    expect run_command("-", input: input) == CommandResult { stdout }
-  })
+  expect answer_to(input) == CommandResult { stdout }
 }
 
 test "a lay of one ply is face up on a zigzag table" with scenarios {
-  input = """
-    \{"cloth": \{"width_mm": 100, "direction": "two_way"}, "margin_mm": 3,
-     "table": \{"length_mm": 200, "end_mm": 0, "max_plies": 2, "spread": "zigzag"},
-     "pieces": [
-      \{"name": "cuff", "quantity": 3, "hand": "either", "grain": "lengthwise",
-       "outline": [[0, 0], [94, 0], [94, 94], [0, 94]]}]}
-    """
+  input = Input {
+    cloth: two_way(100),
+    margin_mm: 3,
+    table: Table { length_mm: 200, end_mm: 0, max_plies: 2, spread: "zigzag" },
+    pieces: [piece("cuff", 3, rectangle(94, 94), hand: "either")],
+  }
 
   stdout = """
     Bounding boxes  300 mm
@@ -424,19 +386,15 @@ test "a lay of one ply is face up on a zigzag table" with scenarios {
 
     """
 
-  with_tool(() => {
-    expect run_command("-", input: input) == CommandResult { stdout }
-  })
+  expect answer_to(input) == CommandResult { stdout }
 }
 
 test "an odd number of plies may be zigzag, with a crosswise piece" with scenarios {
-  input = """
-    \{"cloth": \{"width_mm": 300, "direction": "two_way"}, "margin_mm": 0,
-     "table": \{"length_mm": 140, "end_mm": 20, "max_plies": 8, "spread": "zigzag"},
-     "pieces": [
-      \{"name": "band", "quantity": 5, "hand": "either", "grain": "crosswise",
-       "outline": [[0, 0], [300, 0], [300, 100], [0, 100]]}]}
-    """
+  input = Input {
+    cloth: two_way(300),
+    table: Table { length_mm: 140, end_mm: 20, max_plies: 8, spread: "zigzag" },
+    pieces: [piece("band", 5, rectangle(300, 100), hand: "either", grain: "crosswise")],
+  }
 
   stdout = """
     Bounding boxes  700 mm
@@ -449,21 +407,18 @@ test "an odd number of plies may be zigzag, with a crosswise piece" with scenari
 
     """
 
-  with_tool(() => {
-    expect run_command("-", input: input) == CommandResult { stdout }
-  })
+  expect answer_to(input) == CommandResult { stdout }
 }
 
 test "a left-only piece keeps its own lay face up, and not the rest of its round" with scenarios {
-  input = """
-    \{"cloth": \{"width_mm": 100, "direction": "two_way"}, "margin_mm": 0,
-     "table": \{"length_mm": 340, "end_mm": 20, "max_plies": 4, "spread": "zigzag"},
-     "pieces": [
-      \{"name": "band", "quantity": 8, "hand": "either", "grain": "lengthwise",
-       "outline": [[0, 0], [150, 0], [150, 100], [0, 100]]},
-      \{"name": "front", "quantity": 4, "hand": "left_only", "grain": "lengthwise",
-       "outline": [[0, 0], [200, 0], [200, 100], [0, 100]]}]}
-    """
+  input = Input {
+    cloth: two_way(100),
+    table: Table { length_mm: 340, end_mm: 20, max_plies: 4, spread: "zigzag" },
+    pieces: [
+      piece("band", 8, rectangle(150, 100), hand: "either"),
+      piece("front", 4, rectangle(200, 100)),
+    ],
+  }
 
   stdout = """
     Bounding boxes  2320 mm
@@ -481,19 +436,16 @@ test "a left-only piece keeps its own lay face up, and not the rest of its round
 
     """
 
-  with_tool(() => {
-    expect run_command("-", input: input) == CommandResult { stdout }
-  })
+  expect answer_to(input) == CommandResult { stdout }
 }
 
 test "on a zigzag table, every lay in the JSON has its spread" with scenarios {
-  input = """
-    \{"cloth": \{"width_mm": 100, "direction": "two_way"}, "margin_mm": 3,
-     "table": \{"length_mm": 1000, "end_mm": 25, "max_plies": 3, "spread": "zigzag"},
-     "pieces": [
-      \{"name": "cuff", "quantity": 7, "hand": "either", "grain": "lengthwise",
-       "outline": [[0, 0], [94, 0], [94, 94], [0, 94]]}]}
-    """
+  input = Input {
+    cloth: two_way(100),
+    margin_mm: 3,
+    table: Table { length_mm: 1000, end_mm: 25, max_plies: 3, spread: "zigzag" },
+    pieces: [piece("cuff", 7, rectangle(94, 94), hand: "either")],
+  }
 
   stdout = `{"cloth_width_mm":100,"bounding_box_length_mm":900,"nested_length_mm":900,"lays":[`
     + `{"length_mm":250,"plies":3,"spread":"zigzag","cuts":[`
@@ -506,19 +458,16 @@ test "on a zigzag table, every lay in the JSON has its spread" with scenarios {
     + `"outline":[[28,3],[122,3],[122,97],[28,97]]}]}]}`
     + "\n"
 
-  with_tool(() => {
-    expect run_command("- --format json", input: input) == CommandResult { stdout }
-  })
+  expect answer_to(input, "--format json") == CommandResult { stdout }
 }
 
 test "on a table that says face_up, the JSON has no spread" with scenarios {
-  input = """
-    \{"cloth": \{"width_mm": 100, "direction": "two_way"}, "margin_mm": 3,
-     "table": \{"length_mm": 1000, "end_mm": 25, "max_plies": 3, "spread": "face_up"},
-     "pieces": [
-      \{"name": "cuff", "quantity": 3, "hand": "either", "grain": "lengthwise",
-       "outline": [[0, 0], [94, 0], [94, 94], [0, 94]]}]}
-    """
+  input = Input {
+    cloth: two_way(100),
+    margin_mm: 3,
+    table: Table { length_mm: 1000, end_mm: 25, max_plies: 3, spread: "face_up" },
+    pieces: [piece("cuff", 3, rectangle(94, 94), hand: "either")],
+  }
 
   stdout = `{"cloth_width_mm":100,"bounding_box_length_mm":450,"nested_length_mm":450,"lays":[`
     + `{"length_mm":150,"plies":3,"cuts":[`
@@ -526,9 +475,7 @@ test "on a table that says face_up, the JSON has no spread" with scenarios {
     + `"outline":[[28,3],[122,3],[122,97],[28,97]]}]}]}`
     + "\n"
 
-  with_tool(() => {
-    expect run_command("- --format json", input: input) == CommandResult { stdout }
-  })
+  expect answer_to(input, "--format json") == CommandResult { stdout }
 }
 
 fn warning(lay: Int) -> Text {
@@ -536,12 +483,11 @@ fn warning(lay: Int) -> Text {
 }
 
 test "a lay of many plies that's mostly waste is kept, with a warning" with scenarios {
-  input = """
-    \{"cloth": \{"width_mm": 1500, "direction": "one_way"}, "margin_mm": 0,
-     "table": \{"length_mm": 6000, "end_mm": 20, "max_plies": 100}, "pieces": [
-      \{"name": "cuff", "quantity": 100, "hand": "left_only", "grain": "lengthwise",
-       "outline": [[0, 0], [250, 0], [250, 100], [0, 100]]}]}
-    """
+  input = Input {
+    cloth: one_way(1500),
+    table: Table { length_mm: 6000, end_mm: 20, max_plies: 100 },
+    pieces: [piece("cuff", 100, rectangle(250, 100))],
+  }
 
   stdout = """
     Bounding boxes  29000 mm
@@ -554,18 +500,15 @@ test "a lay of many plies that's mostly waste is kept, with a warning" with scen
 
     """
 
-  with_tool(() => {
-    expect run_command("-", input: input) == CommandResult { stdout, stderr: warning(1) }
-  })
+  expect answer_to(input) == CommandResult { stdout, stderr: warning(1) }
 }
 
 test "a lay just under half used is warned of, unless it has one ply" with scenarios {
-  input = """
-    \{"cloth": \{"width_mm": 100, "direction": "one_way"}, "margin_mm": 0,
-     "table": \{"length_mm": 1000, "end_mm": 20, "max_plies": 2}, "pieces": [
-      \{"name": "godet", "quantity": 3, "hand": "left_only", "grain": "lengthwise",
-       "outline": [[0, 0], [99, 0], [0, 100]]}]}
-    """
+  input = Input {
+    cloth: one_way(100),
+    table: Table { length_mm: 1000, end_mm: 20, max_plies: 2 },
+    pieces: [piece("godet", 3, [(0, 0), (99, 0), (0, 100)])],
+  }
 
   stdout = `{"cloth_width_mm":100,"bounding_box_length_mm":420,"nested_length_mm":420,"lays":[`
     + `{"length_mm":140,"plies":2,"cuts":[`
@@ -576,21 +519,15 @@ test "a lay just under half used is warned of, unless it has one ply" with scena
     + `"outline":[[20,0],[119,0],[20,100]]}]}]}`
     + "\n"
 
-  with_tool(() => {
-    expect run_command("- --format json", input: input)
-      == CommandResult { stdout, stderr: warning(1) }
-  })
+  expect answer_to(input, "--format json") == CommandResult { stdout, stderr: warning(1) }
 }
 
 test "one sample doesn't take away the other pieces' plies" with scenarios {
-  input = """
-    \{"cloth": \{"width_mm": 100, "direction": "one_way"}, "margin_mm": 0,
-     "table": \{"length_mm": 240, "end_mm": 20, "max_plies": 10}, "pieces": [
-      \{"name": "cuff", "quantity": 20, "hand": "left_only", "grain": "lengthwise",
-       "outline": [[0, 0], [100, 0], [100, 100], [0, 100]]},
-      \{"name": "sample", "quantity": 1, "hand": "left_only", "grain": "lengthwise",
-       "outline": [[0, 0], [150, 0], [150, 100], [0, 100]]}]}
-    """
+  input = Input {
+    cloth: one_way(100),
+    table: Table { length_mm: 240, end_mm: 20, max_plies: 10 },
+    pieces: [piece("cuff", 20, rectangle(100, 100)), piece("sample", 1, rectangle(150, 100))],
+  }
 
   stdout = """
     Bounding boxes  2590 mm
@@ -608,22 +545,19 @@ test "one sample doesn't take away the other pieces' plies" with scenarios {
 
     """
 
-  with_tool(() => {
-    expect run_command("-", input: input) == CommandResult { stdout }
-  })
+  expect answer_to(input) == CommandResult { stdout }
 }
 
 test "a tied quantity that's just a tenth of the largest is passed over" with scenarios {
-  input = """
-    \{"cloth": \{"width_mm": 100, "direction": "one_way"}, "margin_mm": 0,
-     "table": \{"length_mm": 240, "end_mm": 20, "max_plies": 50}, "pieces": [
-      \{"name": "cuff", "quantity": 20, "hand": "left_only", "grain": "lengthwise",
-       "outline": [[0, 0], [100, 0], [100, 100], [0, 100]]},
-      \{"name": "yoke", "quantity": 10, "hand": "left_only", "grain": "lengthwise",
-       "outline": [[0, 0], [150, 0], [150, 100], [0, 100]]},
-      \{"name": "sample", "quantity": 2, "hand": "left_only", "grain": "lengthwise",
-       "outline": [[0, 0], [120, 0], [120, 100], [0, 100]]}]}
-    """
+  input = Input {
+    cloth: one_way(100),
+    table: Table { length_mm: 240, end_mm: 20, max_plies: 50 },
+    pieces: [
+      piece("cuff", 20, rectangle(100, 100)),
+      piece("yoke", 10, rectangle(150, 100)),
+      piece("sample", 2, rectangle(120, 100)),
+    ],
+  }
 
   stdout = """
     Bounding boxes  4620 mm
@@ -645,20 +579,15 @@ test "a tied quantity that's just a tenth of the largest is passed over" with sc
 
     """
 
-  with_tool(() => {
-    expect run_command("-", input: input) == CommandResult { stdout }
-  })
+  expect answer_to(input) == CommandResult { stdout }
 }
 
 test "a tied quantity that's over a tenth of the largest sets the plies" with scenarios {
-  input = """
-    \{"cloth": \{"width_mm": 100, "direction": "one_way"}, "margin_mm": 0,
-     "table": \{"length_mm": 940, "end_mm": 20, "max_plies": 50}, "pieces": [
-      \{"name": "cuff", "quantity": 19, "hand": "left_only", "grain": "lengthwise",
-       "outline": [[0, 0], [100, 0], [100, 100], [0, 100]]},
-      \{"name": "band", "quantity": 2, "hand": "left_only", "grain": "lengthwise",
-       "outline": [[0, 0], [850, 0], [850, 100], [0, 100]]}]}
-    """
+  input = Input {
+    cloth: one_way(100),
+    table: Table { length_mm: 940, end_mm: 20, max_plies: 50 },
+    pieces: [piece("cuff", 19, rectangle(100, 100)), piece("band", 2, rectangle(850, 100))],
+  }
 
   stdout = """
     Bounding boxes  3800 mm
@@ -687,18 +616,11 @@ test "a tied quantity that's over a tenth of the largest sets the plies" with sc
 
     """
 
-  with_tool(() => {
-    expect run_command("-", input: input) == CommandResult { stdout }
-  })
+  expect answer_to(input) == CommandResult { stdout }
 }
 
 test "a short layout is repeated where sliding every copy takes more cloth" with scenarios {
-  input = """
-    \{"cloth": \{"width_mm": 250, "direction": "one_way"}, "margin_mm": 0, "cell_mm": 50, "pieces": [
-      \{"name": "gusset", "quantity": 4, "hand": "left_only", "grain": "lengthwise",
-       "outline": [[0, 0], [100, 0], [100, 50], [200, 50], [200, 150], [100, 150],
-         [100, 100], [50, 100], [50, 50], [0, 50]]}]}
-    """
+  input = Input { cloth: one_way(250), cell_mm: 50, pieces: [piece("gusset", 4, gusset)] }
 
   stdout = """
     Bounding boxes  800 mm
@@ -713,19 +635,16 @@ test "a short layout is repeated where sliding every copy takes more cloth" with
 
     """
 
-  with_tool(() => {
-    expect run_command("-", input: input) == CommandResult { stdout }
-  })
+  expect answer_to(input) == CommandResult { stdout }
 }
 
 test "the repeats of a short layout share a lay" with scenarios {
-  input = """
-    \{"cloth": \{"width_mm": 250, "direction": "one_way"}, "margin_mm": 0,
-     "table": \{"length_mm": 440, "end_mm": 20, "max_plies": 3}, "cell_mm": 50, "pieces": [
-      \{"name": "gusset", "quantity": 12, "hand": "left_only", "grain": "lengthwise",
-       "outline": [[0, 0], [100, 0], [100, 50], [200, 50], [200, 150], [100, 150],
-         [100, 100], [50, 100], [50, 50], [0, 50]]}]}
-    """
+  input = Input {
+    cloth: one_way(250),
+    cell_mm: 50,
+    table: Table { length_mm: 440, end_mm: 20, max_plies: 3 },
+    pieces: [piece("gusset", 12, gusset)],
+  }
 
   stdout = """
     Bounding boxes  2640 mm
@@ -741,19 +660,16 @@ test "the repeats of a short layout share a lay" with scenarios {
 
     """
 
-  with_tool(() => {
-    expect run_command("-", input: input) == CommandResult { stdout }
-  })
+  expect answer_to(input) == CommandResult { stdout }
 }
 
 test "a repeat that's a millimetre too long for a lay starts another" with scenarios {
-  input = """
-    \{"cloth": \{"width_mm": 250, "direction": "one_way"}, "margin_mm": 0,
-     "table": \{"length_mm": 639, "end_mm": 20, "max_plies": 1}, "cell_mm": 50, "pieces": [
-      \{"name": "gusset", "quantity": 6, "hand": "left_only", "grain": "lengthwise",
-       "outline": [[0, 0], [100, 0], [100, 50], [200, 50], [200, 150], [100, 150],
-         [100, 100], [50, 100], [50, 50], [0, 50]]}]}
-    """
+  input = Input {
+    cloth: one_way(250),
+    cell_mm: 50,
+    table: Table { length_mm: 639, end_mm: 20, max_plies: 1 },
+    pieces: [piece("gusset", 6, gusset)],
+  }
 
   stdout = """
     Bounding boxes  1320 mm
@@ -774,7 +690,5 @@ test "a repeat that's a millimetre too long for a lay starts another" with scena
 
     """
 
-  with_tool(() => {
-    expect run_command("-", input: input) == CommandResult { stdout }
-  })
+  expect answer_to(input) == CommandResult { stdout }
 }
