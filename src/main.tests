@@ -50,6 +50,54 @@ test "it prints both lengths and the layout" with scenarios {
   expect run("-", hooks) == CommandResult { stdout }
 }
 
+test "an either piece is mirrored to fit a hollow on one-way cloth" with scenarios {
+  input = Input {
+    cloth: one_way(100),
+    pieces: [
+      piece("front", 1, step),
+      piece(
+        "facing",
+        1,
+        [(0, 0), (200, 0), (200, 100), (100, 100), (100, 50), (0, 50)],
+        hand: "either",
+      ),
+    ],
+  }
+
+  stdout = """
+    Bounding boxes  400 mm
+    Nested          300 mm
+    Saved           100 mm  (25.0%)
+
+    #  Piece   Along (mm)  Across (mm)  Turn  Mirrored
+    1  front        0-200        0-100     0  no
+    2  facing     100-300        0-100     0  yes
+
+    """
+
+  expect answer_to(input) == CommandResult { stdout }
+}
+
+test "the old method turns a free box, though that takes more cloth" with scenarios {
+  input = Input {
+    cloth: two_way(300),
+    pieces: [piece("pocket", 2, rectangle(200, 150), hand: "either", grain: "free")],
+  }
+
+  stdout = """
+    Bounding boxes  300 mm
+    Nested          200 mm
+    Saved           100 mm  (33.3%)
+
+    #  Piece   Along (mm)  Across (mm)  Turn  Mirrored
+    1  pocket       0-200        0-150     0  no
+    2  pocket       0-200      150-300     0  no
+
+    """
+
+  expect answer_to(input) == CommandResult { stdout }
+}
+
 test "JSON has each outline as it lies on the cloth" with scenarios {
   stdout = `{"cloth_width_mm":200,"bounding_box_length_mm":600,"nested_length_mm":400,"cuts":[`
     + `{"piece":"hook","turn_degrees":0,"is_mirrored":false,`
@@ -59,6 +107,49 @@ test "JSON has each outline as it lies on the cloth" with scenarios {
     + "\n"
 
   expect run("hooks.json --format json") == CommandResult { stdout }
+}
+
+test "JSON leaves out an outline's repeated points" with scenarios {
+  input = Input {
+    cloth: one_way(100),
+    margin_mm: 3,
+    pieces: [
+      piece("yoke", 1, [(-50, 10), (44, 10), (44, 10), (-50, 54), (-50, 10)], grain: "crosswise"),
+    ],
+  }
+
+  stdout = `{"cloth_width_mm":100,"bounding_box_length_mm":50,"nested_length_mm":50,"cuts":[`
+    + `{"piece":"yoke","turn_degrees":90,"is_mirrored":false,`
+    + `"outline":[[47,3],[47,97],[3,3]]}]}`
+    + "\n"
+
+  expect answer_to(input, "--format json") == CommandResult { stdout }
+}
+
+test "the picture draws both methods, and escapes a name" with scenarios {
+  input = Input { cloth: one_way(120), pieces: [piece("cuff & tab", 1, rectangle(200, 100))] }
+
+  stdout = """
+    <svg xmlns="http://www.w3.org/2000/svg" viewBox="-10 0 220 270" font-family="sans-serif">
+    <g transform="translate(0 10)">
+    <text x="0" y="-2" font-size="5">Nested: 200 mm</text>
+    <rect width="200" height="120" fill="#ece7dc"/>
+    <polygon points="0,120 200,120 200,20 0,20" fill="#8ecae6" stroke="#333"><title>cuff &amp; tab</title></polygon>
+    <polyline points="103.33,70.50 105.00,70.50 105.00,71.17 106.67,70.50 105.00,69.83 105.00,70.50" fill="#333" stroke="#333" stroke-width="0.17"/>
+    <text x="100.00" y="71.61" font-size="3.33" text-anchor="middle">1</text>
+    </g>
+    <g transform="translate(0 140)">
+    <text x="0" y="-2" font-size="5">Bounding boxes: 200 mm</text>
+    <rect width="200" height="120" fill="#ece7dc"/>
+    <polygon points="0,120 200,120 200,20 0,20" fill="#8ecae6" stroke="#333"><title>cuff &amp; tab</title></polygon>
+    <polyline points="103.33,70.50 105.00,70.50 105.00,71.17 106.67,70.50 105.00,69.83 105.00,70.50" fill="#333" stroke="#333" stroke-width="0.17"/>
+    <text x="100.00" y="71.61" font-size="3.33" text-anchor="middle">1</text>
+    </g>
+    </svg>
+
+    """
+
+  expect answer_to(input, "--format svg") == CommandResult { stdout }
 }
 
 // Lays on a table.
@@ -501,6 +592,34 @@ test "a left-only piece keeps its own lay face up, and not the rest of its round
   expect answer_to(input) == CommandResult { stdout }
 }
 
+test "on one-way cloth, only the lay of free pieces is zigzag" with scenarios {
+  input = Input {
+    cloth: one_way(100),
+    table: Table { length_mm: 240, end_mm: 20, max_plies: 2, spread: "zigzag" },
+    pieces: [
+      piece("band", 2, rectangle(200, 100), hand: "either"),
+      piece("stay", 2, rectangle(150, 100), hand: "either", grain: "free"),
+    ],
+  }
+
+  stdout = """
+    Bounding boxes  860 mm
+    Nested          860 mm
+    Saved             0 mm  (0.0%)
+
+    Lay 1: 240 mm, 2 plies
+    #  Piece  Along (mm)  Across (mm)  Turn  Mirrored
+    1  band       20-220        0-100     0  no
+
+    Lay 2: 190 mm, 2 plies, zigzag
+    #  Piece  Along (mm)  Across (mm)  Turn  Mirrored
+    1  stay       20-170        0-100     0  no
+
+    """
+
+  expect answer_to(input) == CommandResult { stdout }
+}
+
 test "on a zigzag table, every lay in the JSON has its spread" with scenarios {
   input = Input {
     cloth: two_way(100),
@@ -518,6 +637,22 @@ test "on a zigzag table, every lay in the JSON has its spread" with scenarios {
     + `{"length_mm":150,"plies":1,"spread":"face_up","cuts":[`
     + `{"piece":"cuff","turn_degrees":0,"is_mirrored":false,`
     + `"outline":[[28,3],[122,3],[122,97],[28,97]]}]}]}`
+    + "\n"
+
+  expect answer_to(input, "--format json") == CommandResult { stdout }
+}
+
+test "a right-only piece is face up in the JSON of a zigzag table" with scenarios {
+  input = Input {
+    cloth: two_way(100),
+    table: Table { length_mm: 500, end_mm: 10, max_plies: 4, spread: "zigzag" },
+    pieces: [piece("tab", 4, rectangle(120, 100), hand: "right_only")],
+  }
+
+  stdout = `{"cloth_width_mm":100,"bounding_box_length_mm":560,"nested_length_mm":560,"lays":[`
+    + `{"length_mm":140,"plies":4,"spread":"face_up","cuts":[`
+    + `{"piece":"tab","turn_degrees":0,"is_mirrored":false,`
+    + `"outline":[[10,0],[130,0],[130,100],[10,100]]}]}]}`
     + "\n"
 
   expect answer_to(input, "--format json") == CommandResult { stdout }
@@ -596,6 +731,26 @@ test "a bad order exits with 1, and prints no layout" with scenarios {
   )
 
   expect run("-", hooks.replace(right, wrong)) == refusal(message)
+}
+
+test "an outline that crosses itself is refused" with scenarios {
+  input = Input {
+    cloth: two_way(500),
+    pieces: [piece("bow", 1, [(0, 0), (100, 100), (100, 0), (0, 100)], hand: "either")],
+  }
+
+  message = `the outline of "bow" crosses or touches itself near [0, 0]`
+  expect answer_to(input) == refusal(message)
+}
+
+test "a piece is too wide if its whole cells are" with scenarios {
+  input = Input {
+    cloth: two_way(104),
+    pieces: [piece("band", 1, rectangle(200, 101), hand: "either")],
+  }
+
+  message = `"band" needs 105 mm across the cloth with its margins, and there are 100 mm`
+  expect answer_to(input) == refusal(message)
 }
 
 test "a table of no plies is a bad order" with scenarios {
