@@ -394,46 +394,71 @@ def check_spread_changes_nothing_else(order, *options):
         assert re.sub(r', zigzag|"spread":"\w+",', "", zigzag) == plain and zigzag_warnings == warnings, order
 
 
-outfits = json.loads(EXAMPLE.read_text())
-for direction in ["two_way", "one_way"]:
-    outfits["cloth"]["direction"] = direction
-    layout = check(outfits)
-    assert layout["nested_length_mm"] < 0.8 * layout["bounding_box_length_mm"], layout
+def test_the_example_saves_a_fifth_on_either_cloth():
+    outfits = json.loads(EXAMPLE.read_text())
+    for direction in ["two_way", "one_way"]:
+        outfits["cloth"]["direction"] = direction
+        layout = check(outfits)
+        assert layout["nested_length_mm"] < 0.8 * layout["bounding_box_length_mm"], layout
 
-poses = set()
-for seed in range(150):
-    layout = check(random_order(random.Random(seed)), "--tries", "40", "--seed", str(seed))
-    poses |= {(cut["is_mirrored"], cut["turn_degrees"]) for cut in layout["cuts"]}
-assert len(poses) == 8, f"the orders only used these poses: {poses}"
 
-for seed in range(150, 180):
-    check(enlarged(random_order(random.Random(seed)), 16), "--tries", "40", "--seed", str(seed))
+def test_pieces_are_cut_in_all_eight_poses():
+    poses = set()
+    for seed in range(150):
+        layout = check(random_order(random.Random(seed)), "--tries", "40", "--seed", str(seed))
+        poses |= {(cut["is_mirrored"], cut["turn_degrees"]) for cut in layout["cuts"]}
+    assert len(poses) == 8, f"the orders only used these poses: {poses}"
 
-for seed in range(180, 220):
-    check(hard_to_mark(random.Random(seed)), "--tries", "4")
 
-for seed in range(220, 290):
-    check(on_random_table(random.Random(seed)), "--tries", "40", "--seed", str(seed))
+def test_large_pieces_keep_their_margins_on_cells_of_odd_sizes():
+    for seed in range(150, 180):
+        check(enlarged(random_order(random.Random(seed)), 16), "--tries", "40", "--seed", str(seed))
 
-spreads = set()
-for seed in range(290, 320):
-    order, options = on_random_table(random.Random(seed)), ["--tries", "10", "--seed", str(seed)]
-    for piece in order["pieces"][1:]:
-        piece["hand"] = "either"  # Otherwise few lays could be zigzag.
-    check_spread_changes_nothing_else(order, *options)
-    layout = check(with_spread(order, "zigzag"), *options)
-    spreads |= {(order["cloth"]["direction"], lay["spread"]) for lay in layout["lays"] if lay["plies"] > 1}
-assert len(spreads) == 4, f"the lays of several plies only had these spreads: {spreads}"
 
-for seed in range(320, 330):
-    for extra_width in [-1, 0, 1]:
-        order = half_used(random.Random(seed), extra_width)
-        layout = check(order, "--tries", "1")
-        assert (share_used(order, layout["lays"][0]) == 0.5) == (extra_width == 0), order
+def test_numbers_and_arrows_stay_on_hollow_and_small_pieces():
+    for seed in range(180, 220):
+        check(hard_to_mark(random.Random(seed)), "--tries", "4")
 
-twenty_outfits = json.loads(EXAMPLE.read_text())
-for piece in twenty_outfits["pieces"]:
-    piece["quantity"] *= 10
-for max_plies in [8, 1]:
-    layout = check({**twenty_outfits, "table": {"length_mm": 6000, "end_mm": 20, "max_plies": max_plies}})
-    assert layout["nested_length_mm"] <= 0.82 * layout["bounding_box_length_mm"], max_plies
+
+def test_lays_follow_the_rounds_and_fit_the_table():
+    for seed in range(220, 290):
+        check(on_random_table(random.Random(seed)), "--tries", "40", "--seed", str(seed))
+
+
+def test_zigzag_changes_only_the_spread_on_either_cloth():
+    spreads = set()
+    for seed in range(290, 320):
+        order, options = on_random_table(random.Random(seed)), ["--tries", "10", "--seed", str(seed)]
+        for piece in order["pieces"][1:]:
+            piece["hand"] = "either"  # Otherwise few lays could be zigzag.
+        check_spread_changes_nothing_else(order, *options)
+        layout = check(with_spread(order, "zigzag"), *options)
+        spreads |= {(order["cloth"]["direction"], lay["spread"]) for lay in layout["lays"] if lay["plies"] > 1}
+    assert len(spreads) == 4, f"the lays of several plies only had these spreads: {spreads}"
+
+
+def test_warnings_start_just_under_half_of_the_cloth():
+    for seed in range(320, 330):
+        for extra_width in [-1, 0, 1]:
+            order = half_used(random.Random(seed), extra_width)
+            layout = check(order, "--tries", "1")
+            assert (share_used(order, layout["lays"][0]) == 0.5) == (extra_width == 0), order
+
+
+def test_twenty_outfits_save_18_percent_on_a_table():
+    twenty_outfits = json.loads(EXAMPLE.read_text())
+    for piece in twenty_outfits["pieces"]:
+        piece["quantity"] *= 10
+    for max_plies in [8, 1]:
+        layout = check({**twenty_outfits, "table": {"length_mm": 6000, "end_mm": 20, "max_plies": max_plies}})
+        assert layout["nested_length_mm"] <= 0.82 * layout["bounding_box_length_mm"], max_plies
+
+
+test_the_example_saves_a_fifth_on_either_cloth()
+test_pieces_are_cut_in_all_eight_poses()
+test_large_pieces_keep_their_margins_on_cells_of_odd_sizes()
+test_numbers_and_arrows_stay_on_hollow_and_small_pieces()
+test_lays_follow_the_rounds_and_fit_the_table()
+test_zigzag_changes_only_the_spread_on_either_cloth()
+test_warnings_start_just_under_half_of_the_cloth()
+test_twenty_outfits_save_18_percent_on_a_table()
