@@ -22,10 +22,6 @@ None.
    tries never need more cloth.
 
 ## Other rules
-- The old module packs its boxes in columns across the cloth, longest first, each in the first column
-  with room. The saving that's reported is against that.
-- The margin is each piece's own, so two outlines are at least two margins apart, and an outline is
-  at least one margin from the cloth's edge.
 - There's no bias grain: draw such a piece at 45° and call it `lengthwise`.
 - An order's size has no limit. Four tries take 2 s for 1,000 kinds of piece and 40 s for 4,000. Masks
   are all made before any is found too large, and each 20 m square on 1 mm cells takes 400 MB.
@@ -37,8 +33,6 @@ None.
 - An order is refused if it has no pieces, an unknown field, a `null`, a fraction of a millimetre, a blank
   name, a name with control characters, or two names that differ only in case or outer spaces. A name is
   blank if it has only spaces and invisible characters.
-- Only `cell_mm` and `spread` have defaults. A wrong guess at a hand, a grain or a direction would
-  spoil cloth.
 - An outline may run either way, and may repeat a point at once or end on its first. It needs three
   corners, has no holes, and is refused if it crosses or touches itself.
 - The whole order is refused if one piece doesn't fit across the cloth in any pose that it's allowed.
@@ -47,8 +41,7 @@ None.
   table's ends leave no room, the first piece is too long for it.
 - A lay's spread goes by the hand and grain as ordered, even for a symmetrical outline. An order can't
   pair a left piece with a right one, and a lay with ends of 0 may be zigzag.
-- No layout is printed if the old module's mask lacks a cell or has the wrong box, or if its layout
-  leaves a stretch of the roll bare. A mask with spare cells inside the right box is used as it is.
+- If the old module gives a mask with spare cells inside the right box, it's used as it is.
 - A warning goes by the cloth's whole width. Warnings follow the layout, and there are none if it
   couldn't all be written.
 - Lengths are whole cells, and a strip at the cloth's far edge that's narrower than a cell is unused.

@@ -11,7 +11,7 @@ fn cells_for(order: Order, coordinates: [Int]) -> Int {
 
 type PlainBox = (Int, Int, Int, Int)  // x, y, length and width
 
-// The plain version works from the order and NOTES.md, with no masks or poses. It gives none if a
+// The plain version works from the order and README.md, with no masks or poses. It gives none if a
 // piece doesn't fit.
 fn plainly_packed(order: Order) -> List<PlainBox>? {
   width = order.cloth.width_mm / order.cell_mm
